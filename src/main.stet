@@ -1,0 +1,50 @@
+// bump [HUNT]
+//
+// Plays Hunt for the Bump on the terminal until the player quits.
+import cli
+import io
+import screen_io { ScreenIo }
+import terminal
+import extra/term_ui as ui
+import ./app { App }
+import ./hunt { Seed }
+import ./view
+
+// Search a million collisions for a new particle, then test your claims on a sealed batch.
+data Options {
+  hunt: Seed?,  // the number of the hunt to play, instead of a random one
+}
+
+Options is cli.Cli { hunt as "HUNT" }
+
+// A hunt that's chosen at random has a number that's short enough to pass on to a friend.
+const random_hunts = 1_000_000
+
+// How long the program has to finish after a signal such as SIGTERM.
+const time_to_stop = 5s
+
+// Takes over the terminal, runs the view until it ends, and then puts the terminal back.
+fn run_on_screen(edit app: App) -> ui.Ending {
+  (ending, received) = terminal.full_screen(time_to_stop, screen => with ScreenIo = screen.io() {
+    ui.run(edit app, (edit draft, edit provider) => with ui.View = edit provider {
+      view.show(edit draft)
+    })
+  })
+
+  // If a signal stopped the program, it exits by that signal once main has returned.
+  if received is some(signal) { Signals.exit_with_signal(signal) }
+  ending
+}
+
+fn main() -> u8 {
+  options = cli.read<Options>("bump") catch e { return cli.report(e) }
+  var app = App.new(options.hunt else Seed(Random.below(random_hunts)))
+  ending = run_on_screen(edit app) catch e {
+    return io.report(1, "bump: can't use the terminal: {e}")
+  }
+
+  match ending {
+    :quit => 0
+    :interrupted => 130  // as a shell reports Ctrl-C
+  }
+}
