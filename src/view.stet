@@ -1,9 +1,67 @@
 // What the screen shows, and what each key does.
 import extra/term_ui as ui
+import extra/tui { Key, Run }
 import ./app { App }
+import ./chart
+import ./lens { Lens }
+import ./palette { accent, faint, run, strong }
+import ./spectrum
+
+// A page is a little under half of the narrowest screen, so that no bump is skipped over.
+const page_bins = 32
 
 pub fn show(edit app: App) {
-  ui.label("Hunt {app.hunt.seed}: {app.hunt.open.counts.sum().with_commas()} collisions")
-  if ui.is_pressed(:char('q'), help: "quit") { ui.quit() }
-  ui.key_help()
+  header(app)
+  ui.canvas((edit frame) => chart.draw(edit frame, app.hunt.open, app.lens))
+  readout(app)
+  key_line([("←→", "pan"), ("PgUp PgDn", "jump"), ("↑↓", "bin width"), ("[ ]", "bracket size")])
+  key_line([("q", "quit")])
+  steer(edit app.lens)
+  if is_typed('q') { ui.quit() }
+}
+
+fn line(take runs: List<Run>) { ui.styled_text(runs, wraps: false) }
+
+fn key_line(keys: [(Str, Str)]) {
+  line(keys.flat_map(((key, help)) => [run(" {key}", strong), run(" {help} ", faint)]))
+}
+
+fn is_typed(char: Char) -> Bool { ui.is_pressed(:char(char)) }
+
+fn is_any_pressed(keys: [Key]) -> Bool { keys.any(key => ui.is_pressed(key)) }
+
+fn header(app: App) {
+  total = app.hunt.open.rebinned(app.lens.bin_width).sum()
+  line([
+    run(" Hunt {app.hunt.seed}", accent),
+    run("  {total.with_commas()} collisions in bins of {app.lens.bin_width} GeV", faint),
+  ])
+}
+
+fn readout(app: App) {
+  bracket = app.lens.bracket()
+  line([
+    run(" {bracket.masses()} GeV", accent),
+    run("  seen ", faint),
+    run(app.hunt.open.count_in(bracket).with_commas()),
+  ])
+}
+
+fn steer(edit lens: Lens) {
+  if is_any_pressed([:left, :char('h')]) { lens.pan(-1) }
+  if is_any_pressed([:right, :char('l')]) { lens.pan(1) }
+  if is_any_pressed([:page_up, :char('H')]) or ui.is_pressed(:left, mods: :shift) {
+    lens.pan(-page_bins)
+  }
+
+  if is_any_pressed([:page_down, :char('L')]) or ui.is_pressed(:right, mods: :shift) {
+    lens.pan(page_bins)
+  }
+
+  if ui.is_pressed(:home) { lens.pan(-spectrum.channel_count) }
+  if ui.is_pressed(:end) { lens.pan(spectrum.channel_count) }
+  if is_any_pressed([:up, :char('k'), :char('+')]) { lens.halve_bins() }
+  if is_any_pressed([:down, :char('j'), :char('-')]) { lens.double_bins() }
+  if is_typed('[') { lens.narrow() }
+  if is_typed(']') { lens.widen() }
 }

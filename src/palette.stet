@@ -1,0 +1,12 @@
+// The game's colors. They're mid-tones, so that they show on both dark and light terminals.
+import extra/tui { Color, Run, Style }
+
+pub const blue: Color = :numbered(25)
+pub const bright_blue: Color = :numbered(39)
+
+pub const plain = Style {}
+pub const strong = Style { bold: true }
+pub const faint = Style { color: :numbered(244) }
+pub const accent = Style { color: bright_blue, bold: true }
+
+pub fn run(text: Str, style: Style = plain) -> Run { Run { text, style } }

@@ -1,0 +1,20 @@
+// Channel n holds n collisions.
+fn ramp() -> Batch {
+  Batch { counts: List.filled_by(channel_count, channel => Count(channel)) }
+}
+
+test "a bin holds the collisions of its own channels" {
+  expect ramp().rebinned(1)[..3] == [0, 1, 2]
+  expect ramp().rebinned(4)[..3] == [6, 22, 38]
+  expect ramp().rebinned(2).last() == 4094 + 4095
+}
+
+test "every bin width has the same total" {
+  expect ramp().rebinned(each(1, 2, 4, 8, 16, 32, 64)).sum() == 4095 * 4096 / 2
+}
+
+test "a bracket includes its start but not its end" {
+  bracket = Bracket { start: 10, end: 13 }
+  expect ramp().count_in(bracket) == 10 + 11 + 12
+  expect bracket.holds(10) and not bracket.holds(13) and bracket.masses() == "210–213"
+}
