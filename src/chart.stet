@@ -1,5 +1,7 @@
-// Draws the histogram, with its scales and the player's bracket.
-import extra/tui { Frame, Style }
+// Draws the histogram, and under it how far each bin is from the background.
+import extra/tui { Color, Frame, Style }
+import ./background { Background }
+import ./figures { rounded }
 import ./lens { Lens }
 import ./palette { accent, faint }
 import ./spectrum { Batch, BinWidth, Bracket, channel_count, lowest_mass }
@@ -37,13 +39,34 @@ fn Window.column_of(self, channel: Int) -> Int {
 }
 
 // What one column of the plots shows.
-data Bar { seen: Int, is_bracketed: Bool }
+data Bar { seen: Int, expected: F64, is_bracketed: Bool }
+
+fn Bar.sigma(self) -> F64 { background.significance(@seen, @expected) }
+
+fn Bar.base_color(self) -> Color {
+  if @is_bracketed { palette.bright_blue } else { palette.blue }
+}
+
+// The color of the part between the background and the count.
+fn Bar.difference_color(self) -> Color {
+  if F64(@seen) < @expected {
+    if @is_bracketed { palette.light_gray } else { palette.gray }
+  } else {
+    if @is_bracketed { palette.yellow } else { palette.orange }
+  }
+}
 
 fn bars_in(window: Window, batch: Batch, bracket: Bracket) -> List<Bar> {
   bins = batch.rebinned(window.bin_width)
+  curve = Background.fit(batch, [bracket])
   List.filled_by(window.columns(), column => {
     bin = window.first_bin + column / window.bin_columns
-    Bar { seen: bins[bin], is_bracketed: bracket.holds(bin * window.bin_width) }
+    start = bin * window.bin_width
+    Bar {
+      seen: bins[bin],
+      expected: curve.expected(start, start + window.bin_width),
+      is_bracketed: bracket.holds(start),
+    }
   })
 }
 
@@ -54,12 +77,15 @@ fn Band.bottom(self) -> Int { @top + @rows - 1 }
 
 pub fn draw(edit frame: Frame, batch: Batch, lens: Lens) {
   // Layout can offer a frame that's too small for any plot.
-  if frame.columns <= gutter or frame.rows < 8 { return }
+  if frame.columns <= gutter or frame.rows < 11 { return }
 
   window = Window.around(lens, frame.columns - gutter)
   bars = bars_in(window, batch, lens.bracket())
   draw_overview(edit frame, window)
-  draw_counts(edit frame, Band { top: 1, rows: frame.rows - 3 }, bars)
+  plot_rows = frame.rows - 3
+  counts = Band { top: 1, rows: plot_rows / 2 }
+  draw_counts(edit frame, counts, bars)
+  draw_excess(edit frame, Band { top: counts.bottom() + 1, rows: plot_rows - counts.rows }, bars)
   draw_axis(edit frame, frame.rows - 2, window)
   draw_bracket(edit frame, frame.rows - 2, window, lens.bracket(), accent)
 }
@@ -76,7 +102,7 @@ fn draw_overview(edit frame: Frame, window: Window) {
 
 // The scale starts just under the lowest bar rather than at zero, where no bump would show.
 fn draw_counts(edit frame: Frame, band: Band, bars: [Bar]) {
-  counts = bars.map(bar => bar.seen)
+  counts = bars.flat_map(bar => [bar.seen, rounded(bar.expected)])
   highest = counts.max() else panic("a window has a bin")
   lowest = counts.min() else panic("a window has a bin")
   floor = max(lowest - (highest - lowest) / 8 - 1, 0)
@@ -85,11 +111,64 @@ fn draw_counts(edit frame: Frame, band: Band, bars: [Bar]) {
   put_scale(edit frame, band.top + band.rows / 2, "events", "│")
   put_scale(edit frame, band.bottom(), floor.with_commas(), "┤")
 
+  scale = F64(band.rows * 8) / F64(highest - floor)
   for column, bar in bars {
-    height = (bar.seen - floor) * band.rows * 8 / max(highest - floor, 1)
-    style = Style { color: if bar.is_bracketed { palette.bright_blue } else { palette.blue } }
+    seen = rounded(F64(bar.seen - floor) * scale)
+    expected = rounded((bar.expected - F64(floor)) * scale)
     for row in 0..band.rows {
-      frame.put(gutter + column, band.bottom() - row, block(height - 8 * row), style)
+      (glyph, style) = count_cell(bar, seen - 8 * row, expected - 8 * row)
+      frame.put(gutter + column, band.bottom() - row, glyph, style)
+    }
+  }
+}
+
+// `seen` and `expected` are heights in eighths above the cell's bottom. A bar changes color where
+// it passes the background, and a dash marks the background above one that falls short.
+fn count_cell(bar: Bar, seen: Int, expected: Int) -> (Str, Style) {
+  base = Style { color: bar.base_color() }
+  excess = Style { color: bar.difference_color() }
+  if seen <= 0 and 2 < expected <= 10 { return ("╌", faint) }
+  if min(seen, 8) <= expected { return (block(seen), base) }
+  if seen >= 8 and expected > 0 {
+    return (block(expected), Style { ..base, background: excess.color })
+  }
+
+  // A cell has only two colors, and one is the sky, so the larger part of the bar chooses the
+  // other.
+  (block(seen), if seen >= 2 * expected { excess } else { base })
+}
+
+// The scale is fixed, so that bumps in different places can be compared by eye.
+const top_sigma = 4
+
+fn draw_excess(edit frame: Frame, band: Band, bars: [Bar]) {
+  rows_below = band.rows * 2 / 5
+  rows_above = band.rows - rows_below
+  zero_row = band.bottom() - rows_below
+  for row in band.top..=band.bottom() { put_scale(edit frame, row, "", "│") }
+  put_scale(edit frame, band.top + 1, "excess", "│")
+  put_scale(edit frame, band.top, "+{top_sigma}σ", "┤")
+  put_scale(edit frame, zero_row, "0", "┤")
+
+  for column, bar in bars {
+    height = rounded(bar.sigma() * F64(rows_above * 8) / F64(top_sigma))
+    style = Style { color: bar.difference_color() }
+    for row in 0..rows_above {
+      glyph = if row == rows_above - 1 and height > 8 * rows_above {
+        "▲"
+      } else if bar.is_bracketed and height <= 8 * row {
+        "·"
+      } else {
+        block(height - 8 * row)
+      }
+
+      frame.put(gutter + column, zero_row - row, glyph, style)
+    }
+
+    // There are no blocks that hang from the top of a cell, so these are drawn in reverse.
+    for row in 0..min(rows_below, (-height).ceil_div(8)) {
+      glyph = block(8 + height + 8 * row)
+      frame.put(gutter + column, zero_row + 1 + row, glyph, Style { ..style, reverse: true })
     }
   }
 }

@@ -2,13 +2,18 @@
 import extra/term_ui as ui
 import extra/tui { Key, Run }
 import ./app { App }
+import ./background
 import ./chart
+import ./figures { rounded, sigmas, signed }
 import ./lens { Lens }
-import ./palette { accent, faint, run, strong }
+import ./palette { accent, exciting, faint, run, strong }
 import ./spectrum
 
 // A page is a little under half of the narrowest screen, so that no bump is skipped over.
 const page_bins = 32
+
+// The readout lights up from this significance.
+const tempting: background.Tenths = 30
 
 pub fn show(edit app: App) {
   header(app)
@@ -40,10 +45,17 @@ fn header(app: App) {
 
 fn readout(app: App) {
   bracket = app.lens.bracket()
+  measured = background.measure(app.hunt.open, bracket, [])
+  expected = rounded(measured.expected)
   line([
     run(" {bracket.masses()} GeV", accent),
     run("  seen ", faint),
-    run(app.hunt.open.count_in(bracket).with_commas()),
+    run(measured.seen.with_commas()),
+    run("  background ", faint),
+    run(expected.with_commas()),
+    run("  excess ", faint),
+    run(signed(measured.seen - expected)),
+    run("  {sigmas(measured.sigma)}", if measured.sigma >= tempting { exciting } else { strong }),
   ])
 }
 

@@ -37,3 +37,9 @@ test "the bracket can be panned and resized, and reaches both ends" {
   expect game.press("]][").contains(" 464–496 GeV")
   expect game.press(end).contains(" 4264–4296 GeV")
 }
+
+test "the readout compares the bracket with the background" {
+  var game = Game.new(7)
+  screen = game.press(up.repeat(3) + "LL")
+  expect screen.contains("1248–1272 GeV  seen 8,137  background 8,247  excess -110  -1.3σ")
+}
