@@ -1,3 +1,6 @@
+import ./spectrum { Count }
+import ./stakes { Venue }
+
 test "a hunt's number fixes both of its batches" (seed: Seed) {
   first = Hunt.new(seed)
   second = Hunt.new(seed)
@@ -14,4 +17,53 @@ test "the sealed batch's noise has nothing to do with the open batch's" {
 
   // This correlation has a standard deviation of 0.016, and would be 1 for two copies of a batch.
   expect (products.sum() / 4096.0).abs() < 0.07
+}
+
+fn stake_on(start: Int, end: Int, venue: Venue) -> Stake {
+  Stake { bracket: Bracket { start, end }, venue }
+}
+
+test "claims can touch but not overlap, and can spend all ten points but no more" {
+  var hunt = Hunt.new(1)
+  hunt.stake(stake_on(100, 120, :press_conference))
+  expect hunt.stake(stake_on(119, 130, :seminar)) fails :overlaps(0)
+  expect hunt.stake(stake_on(120, 130, :press_conference)) fails :too_costly
+  hunt.stake(stake_on(120, 130, :paper))
+  expect hunt.unspent() == 0
+  hunt.withdraw(0)
+  expect hunt.unspent() == 6 and hunt.stakes == [stake_on(120, 130, :paper)]
+}
+
+test "there are no results before unsealing, and no changes after it" {
+  var hunt = Hunt.new(1)
+  hunt.stake(stake_on(100, 120, :seminar))
+  expect hunt.results() is none
+  hunt.unseal()
+  expect hunt.results() is some(results) and results.sealed == Hunt.new(1).sealed
+  expect hunt.stake(stake_on(200, 220, :seminar)) fails :locked
+  expect hunt.withdraw(0) fails :locked
+}
+
+// Returns a batch of 244 collisions in each channel, with the other 576 in these channels.
+fn batch_with(bumps: [(Int, Int)]) -> Batch {
+  var counts = List.filled(4096, Count(244))
+  for (channel, extra) in bumps { counts[channel] += extra }
+  Batch { counts }
+}
+
+test "only the sealed collisions inside a bracket decide its verdict" {
+  var hunt = Hunt {
+    ..Hunt.new(1),
+    open: batch_with([(1005, 576)]),
+    sealed: batch_with([(999, 128), (1010, 128), (2000, 200), (3009, 120)]),
+  }
+
+  hunt.stake(stake_on(1000, 1010, :paper))
+  hunt.stake(stake_on(2000, 2010, :paper))
+  hunt.stake(stake_on(3000, 3010, :seminar))
+  hunt.unseal()
+  results = hunt.results() else panic("it's unsealed")
+  expect results.outcomes.map(outcome => outcome.measured.seen) == [2440, 2640, 2560]
+  expect results.outcomes.map(outcome => outcome.verdict) == [:refuted, :confirmed, :inconclusive]
+  expect results.credibility() == 10 - 4 + 6
 }

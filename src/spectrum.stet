@@ -41,6 +41,8 @@ pub fn Bracket.size(self) -> Int { @end - @start }
 
 pub fn Bracket.holds(self, channel: Int) -> Bool { @start <= channel < @end }
 
+pub fn Bracket.overlaps(self, other: Bracket) -> Bool { @start < other.end and other.start < @end }
+
 pub fn Bracket.masses(self) -> Text { "{lowest_mass + @start}–{lowest_mass + @end}" }
 
 pub fn Batch.count_in(self, bracket: Bracket) -> Int { @counts[bracket.start..bracket.end].sum() }
