@@ -1,7 +1,40 @@
 // The state of the interface, and what the player can do to it.
-import ./hunt { Hunt, Seed }
+import ./figures { letter }
+import ./hunt { Hunt, Refusal, Seed }
 import ./lens { Lens }
+import ./stakes { Stake, Venue }
 
-pub data App { hunt: Hunt, lens: Lens }
+// `notice` says why the last key did nothing.
+pub data App { hunt: Hunt, lens: Lens, notice: Text = "" }
 
 pub fn App.new(seed: Seed) -> App { App { hunt: Hunt.new(seed), lens: Lens.new() } }
+
+pub fn App.stake(edit self, venue: Venue) {
+  @hunt.stake(Stake { bracket: @lens.bracket(), venue }) catch refusal { @explain(refusal) }
+}
+
+// Withdraws the first stake that the bracket touches.
+pub fn App.withdraw(edit self) {
+  if @hunt.find_overlap(@lens.bracket()) is some(index) {
+    @hunt.withdraw(index) catch refusal { @explain(refusal) }
+  } else {
+    @notice = "There's no claim in the bracket. Tab goes to one."
+  }
+}
+
+fn App.explain(edit self, refusal: Refusal) {
+  @notice = match refusal {
+    :locked => "Your claims are locked."
+    :overlaps(index) => "That overlaps claim {letter(index)}. Press x to withdraw it first."
+    :too_costly => "You have only {@hunt.unspent()} credibility left to stake."
+  }
+}
+
+// Returns the position of the stake that the bracket is exactly on.
+pub fn App.selected_stake(self) -> Size? { @hunt.brackets().find(@lens.bracket()) }
+
+pub fn App.visit_next_stake(edit self) {
+  if @hunt.stakes.is_empty() { return }
+  next = if @selected_stake() is some(index) { (index + 1) % @hunt.stakes.size } else { 0 }
+  @lens.aim_at(@hunt.stakes[next].bracket)
+}

@@ -81,8 +81,7 @@ pub fn measure(batch: Batch, bracket: Bracket, others: [Bracket]) -> Measurement
   expected = background.expected(bracket.start, bracket.end)
 
   // The estimate has an error of its own, which adds to the scatter of the count.
-  middle = (bracket.start + bracket.end) / 2
-  scatter = (1.0 + expected * background.relative_variance(middle)).sqrt()
+  scatter = (1.0 + expected * background.relative_variance(bracket.middle())).sqrt()
   tenths = (10.0 * significance(seen, expected) / scatter).floor()
   Measurement { seen, expected, sigma: tenths.to_int() else panic("a batch has a background") }
 }

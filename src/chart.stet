@@ -1,7 +1,7 @@
 // Draws the histogram, and under it how far each bin is from the background.
 import extra/tui { Color, Frame, Style }
 import ./background { Background }
-import ./figures { rounded }
+import ./figures { letter, rounded }
 import ./lens { Lens }
 import ./palette { accent, faint }
 import ./spectrum { Batch, BinWidth, Bracket, channel_count, lowest_mass }
@@ -18,7 +18,7 @@ data Window { first_bin: Int, bin_count: Int, bin_width: BinWidth, bin_columns: 
 // Puts the bracket in the middle, unless it's near an end of the spectrum.
 fn Window.around(lens: Lens, columns: Int) -> Window {
   bin_count = min(columns, lens.bin_count())
-  middle_bin = (lens.bracket().start + lens.bracket().end) / 2 / lens.bin_width
+  middle_bin = lens.bracket().middle() / lens.bin_width
   Window {
     first_bin: (middle_bin - bin_count / 2).clamp(0, lens.bin_count() - bin_count),
     bin_count,
@@ -56,9 +56,9 @@ fn Bar.difference_color(self) -> Color {
   }
 }
 
-fn bars_in(window: Window, batch: Batch, bracket: Bracket) -> List<Bar> {
+fn bars_in(window: Window, batch: Batch, bracket: Bracket, staked: [Bracket]) -> List<Bar> {
   bins = batch.rebinned(window.bin_width)
-  curve = Background.fit(batch, [bracket])
+  curve = Background.fit(batch, staked + [bracket])
   List.filled_by(window.columns(), column => {
     bin = window.first_bin + column / window.bin_columns
     start = bin * window.bin_width
@@ -75,19 +75,43 @@ data Band { top: Int, rows: Int }
 
 fn Band.bottom(self) -> Int { @top + @rows - 1 }
 
-pub fn draw(edit frame: Frame, batch: Batch, lens: Lens) {
+pub fn draw(edit frame: Frame, batch: Batch, lens: Lens, staked: [Bracket]) {
   // Layout can offer a frame that's too small for any plot.
   if frame.columns <= gutter or frame.rows < 11 { return }
 
   window = Window.around(lens, frame.columns - gutter)
-  bars = bars_in(window, batch, lens.bracket())
+  bars = bars_in(window, batch, lens.bracket(), staked)
   draw_overview(edit frame, window)
   plot_rows = frame.rows - 3
   counts = Band { top: 1, rows: plot_rows / 2 }
   draw_counts(edit frame, counts, bars)
   draw_excess(edit frame, Band { top: counts.bottom() + 1, rows: plot_rows - counts.rows }, bars)
-  draw_axis(edit frame, frame.rows - 2, window)
-  draw_bracket(edit frame, frame.rows - 2, window, lens.bracket(), accent)
+
+  axis_row = frame.rows - 2
+  draw_axis(edit frame, axis_row, window)
+  for bracket in staked {
+    draw_bracket(edit frame, axis_row, window, bracket, palette.staked)
+  }
+
+  draw_bracket(edit frame, axis_row, window, lens.bracket(), accent)
+  for index, bracket in staked {
+    draw_marker(edit frame, axis_row, window, bracket.middle(), letter(index), palette.staked)
+  }
+}
+
+// Labels a channel in the overview, and on this row too if the channel is in the window.
+fn draw_marker(
+  edit frame: Frame,
+  row: Int,
+  window: Window,
+  channel: Int,
+  label: Str,
+  style: Style,
+) {
+  frame.put(gutter + channel * window.columns() / channel_count, 0, label, style)
+  if window.start() <= channel < window.end() {
+    frame.put(window.column_of(channel), row, label, style)
+  }
 }
 
 // The top row stands for the whole spectrum, and shows which part of it is in the window.

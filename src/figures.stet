@@ -3,6 +3,9 @@ import ./background { Tenths }
 
 pub fn rounded(number: F64) -> Int { number.round().to_int() else panic("an estimate is finite") }
 
+// A stake's name, from its position.
+pub fn letter(index: Int) -> Text { "{Char(u8('A' + index))}" }
+
 pub fn signed(number: Int) -> Text { "{if number > 0 { "+" } else { "" }}{number.with_commas()}" }
 
 pub fn sigmas(tenths: Tenths) -> Text {

@@ -50,3 +50,15 @@ pub fn Lens.widen(edit self) {
 pub fn Lens.narrow(edit self) {
   if @bracket_bins() > 1 { @wanted_bins = @bracket_bins() - 1 }
 }
+
+// Moves the bracket to exactly this range, in the widest bins that show it as three or more.
+pub fn Lens.aim_at(edit self, target: Bracket) {
+  @bin_width = widest_bin
+  while @bin_width > 1 and not fits_in_bins(target, @bin_width) { @halve_bins() }
+  @wanted_bins = target.size() / @bin_width
+  @start_at(target.start / @bin_width)
+}
+
+fn fits_in_bins(bracket: Bracket, width: BinWidth) -> Bool {
+  bracket.start % width == 0 and bracket.end % width == 0 and bracket.size() >= 3 * width
+}

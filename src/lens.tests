@@ -31,3 +31,10 @@ test "the bracket grows on each side in turn, and stays between one bin and 128 
   lens.narrow()
   expect lens.bracket().size() == 120
 }
+
+test "the lens can be aimed at any bracket" (before: Lens, start: Channel, size: BinCount) {
+  target = Bracket { start, end: min(start + size, 4096) }
+  var after = copy before
+  after.aim_at(target)
+  expect after.bracket() == target
+}

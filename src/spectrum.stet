@@ -39,6 +39,8 @@ pub data Bracket { start: Channel, end: Int }
 
 pub fn Bracket.size(self) -> Int { @end - @start }
 
+pub fn Bracket.middle(self) -> Channel { (@start + @end) / 2 }
+
 pub fn Bracket.holds(self, channel: Int) -> Bool { @start <= channel < @end }
 
 pub fn Bracket.overlaps(self, other: Bracket) -> Bool { @start < other.end and other.start < @end }

@@ -4,10 +4,11 @@ import extra/tui { Key, Run }
 import ./app { App }
 import ./background
 import ./chart
-import ./figures { rounded, sigmas, signed }
+import ./figures { letter, rounded, sigmas, signed }
 import ./lens { Lens }
-import ./palette { accent, exciting, faint, run, strong }
+import ./palette { accent, exciting, faint, plain, run, staked, strong, warning }
 import ./spectrum
+import ./stakes { Venue, starting_credibility }
 
 // A page is a little under half of the narrowest screen, so that no bump is skipped over.
 const page_bins = 32
@@ -16,13 +17,64 @@ const page_bins = 32
 const tempting: background.Tenths = 30
 
 pub fn show(edit app: App) {
-  header(app)
-  ui.canvas((edit frame) => chart.draw(edit frame, app.hunt.open, app.lens))
-  readout(app)
-  key_line([("←→", "pan"), ("PgUp PgDn", "jump"), ("↑↓", "bin width"), ("[ ]", "bracket size")])
-  key_line([("q", "quit")])
-  steer(edit app.lens)
+  ui.intercept_keys(_ => {
+    app.notice.clear()
+    false
+  })
+
+  search_screen(edit app)
   if is_typed('q') { ui.quit() }
+}
+
+fn search_screen(edit app: App) {
+  header(app)
+  ui.canvas((edit frame) => chart.draw(edit frame, app.hunt.open, app.lens, app.hunt.brackets()))
+  readout(app)
+  stake_list(app)
+  if app.notice.is_empty() { venue_menu(app) } else { line([run(" {app.notice}", warning)]) }
+  key_line([("←→", "pan"), ("PgUp PgDn", "jump"), ("↑↓", "bin width"), ("[ ]", "bracket size")])
+  key_line([("Tab", "next claim"), ("x", "withdraw"), ("q", "quit")])
+
+  steer(edit app.lens)
+  for index, venue in Venue.all {
+    if is_typed(venue_key(index)) { app.stake(venue) }
+  }
+
+  if is_typed('x') { app.withdraw() }
+  if ui.is_pressed(:tab) { app.visit_next_stake() }
+}
+
+fn venue_key(index: Int) -> Char { Char(u8('1' + index)) }
+
+fn venue_menu(app: App) {
+  var runs = List<Run>()
+  for index, venue in Venue.all {
+    is_affordable = venue.cost <= app.hunt.unspent()
+    runs.push(run(" {venue_key(index)}", if is_affordable { strong } else { faint }))
+    runs.push(run(" {venue.title} ", if is_affordable { plain } else { faint }))
+    runs.push(run("{"●".repeat(venue.cost)} ", if is_affordable { staked } else { faint }))
+    runs.push(run("wins {venue.prize}  ", faint))
+  }
+
+  line(runs)
+}
+
+fn stake_list(app: App) {
+  if app.hunt.stakes.is_empty() {
+    return line([
+      run(" No claims yet. Bracket a bump, and choose how loudly to announce it:", faint),
+    ])
+  }
+
+  var runs = List<Run>()
+  for index, stake in app.hunt.stakes {
+    measured = background.measure(app.hunt.open, stake.bracket, app.hunt.brackets())
+    runs.push(run(" {letter(index)}", staked))
+    runs.push(run(" {spectrum.lowest_mass + stake.bracket.middle()} {sigmas(measured.sigma)} "))
+    runs.push(run("{"●".repeat(stake.venue.cost)} ", staked))
+  }
+
+  line(runs)
 }
 
 fn line(take runs: List<Run>) { ui.styled_text(runs, wraps: false) }
@@ -39,13 +91,16 @@ fn header(app: App) {
   total = app.hunt.open.rebinned(app.lens.bin_width).sum()
   line([
     run(" Hunt {app.hunt.seed}", accent),
-    run("  {total.with_commas()} collisions in bins of {app.lens.bin_width} GeV", faint),
+    run("  {total.with_commas()} collisions in {app.lens.bin_width} GeV bins", faint),
+    run("  credibility ", faint),
+    run("●".repeat(app.hunt.unspent()), staked),
+    run("○".repeat(starting_credibility - app.hunt.unspent()), faint),
   ])
 }
 
 fn readout(app: App) {
   bracket = app.lens.bracket()
-  measured = background.measure(app.hunt.open, bracket, [])
+  measured = background.measure(app.hunt.open, bracket, app.hunt.brackets())
   expected = rounded(measured.expected)
   line([
     run(" {bracket.masses()} GeV", accent),

@@ -22,11 +22,11 @@ fn Game.press(edit self, keys: Str) -> Text {
 test "each bin width shows a million collisions" {
   var game = Game.new(7)
   for width in [64, 32, 16, 8, 4, 2, 1, 1] {
-    expect game.press("").contains("1,000,000 collisions in bins of {width} GeV")
+    expect game.press("").contains("1,000,000 collisions in {width} GeV bins")
     _ = game.press(up)
   }
 
-  expect game.press(down).contains("bins of 2 GeV")
+  expect game.press(down).contains("in 2 GeV bins")
 }
 
 test "the bracket can be panned and resized, and reaches both ends" {
@@ -42,4 +42,27 @@ test "the readout compares the bracket with the background" {
   var game = Game.new(7)
   screen = game.press(up.repeat(3) + "LL")
   expect screen.contains("1248–1272 GeV  seen 8,137  background 8,247  excess -110  -1.3σ")
+}
+
+test "a claim spends credibility, and withdrawing it gives that back" {
+  var game = Game.new(7)
+  screen = game.press(up.repeat(3) + "LL2")
+  expect screen.contains("credibility ●●●●●●○○○○") and screen.contains(" A 1260 -1.3σ ●●●●\n")
+  expect game.press("x").contains("credibility ●●●●●●●●●●")
+}
+
+test "a claim that's refused says why, until the next key" {
+  var game = Game.new(7)
+  expect game.press("x").contains("There's no claim in the bracket.")
+  expect game.press("3" + right + "1").contains("That overlaps claim A.")
+  expect game.press(right + "3").contains("You have only 4 credibility left")
+  expect not game.press(right).contains("You have only")
+}
+
+test "Tab returns to each claim's exact range, whatever the bins are by then" {
+  var game = Game.new(7)
+  _ = game.press(up.repeat(6) + "]]1" + down.repeat(3) + "L1" + down.repeat(3))
+  expect game.press("\t").contains(" 742–747 GeV")
+  expect game.press("\t").contains(" 984–1024 GeV")
+  expect game.press("\t").contains(" 742–747 GeV")
 }
