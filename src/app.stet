@@ -4,8 +4,12 @@ import ./hunt { Hunt, Refusal, Seed }
 import ./lens { Lens }
 import ./stakes { Stake, Venue }
 
+// The stakes are tested one by one. `suspense` shows one in the open batch for a moment, so that
+// the player sees it stand or melt when `verdict` shows the same range in the sealed batch.
+pub type Screen = search | confirmation | suspense(index: Size) | verdict(index: Size) | debriefing
+
 // `notice` says why the last key did nothing.
-pub data App { hunt: Hunt, lens: Lens, notice: Text = "" }
+pub data App { hunt: Hunt, lens: Lens, screen: Screen = :search, notice: Text = "" }
 
 pub fn App.new(seed: Seed) -> App { App { hunt: Hunt.new(seed), lens: Lens.new() } }
 
@@ -38,3 +42,20 @@ pub fn App.visit_next_stake(edit self) {
   next = if @selected_stake() is some(index) { (index + 1) % @hunt.stakes.size } else { 0 }
   @lens.aim_at(@hunt.stakes[next].bracket)
 }
+
+pub fn App.unseal(edit self) {
+  @hunt.unseal()
+  @test_stake(0)
+}
+
+// Goes on to the stake at this position, or to the debriefing if there are no more.
+pub fn App.test_stake(edit self, index: Size) {
+  if @hunt.stakes.get(index) is some(stake) {
+    @lens.aim_at(stake.bracket)
+    @screen = :suspense(index)
+  } else {
+    @screen = :debriefing
+  }
+}
+
+pub fn App.start_next_hunt(edit self) { self = App.new(@hunt.seed +% 1) }

@@ -1,7 +1,7 @@
 // One hunt's data and rules. The sealed batch and the truth are private to this module, which knows
 // nothing about the screen.
 import random
-import ./background { Measurement }
+import ./background { Measurement, Tenths }
 import ./nature { Nature }
 import ./spectrum { Batch, Bracket, batch_size }
 import ./stakes { Stake, Verdict, starting_credibility, verdict_for }
@@ -44,6 +44,11 @@ pub fn Hunt.brackets(self) -> List<Bracket> { @stakes.map(stake => stake.bracket
 
 pub fn Hunt.unspent(self) -> Int {
   starting_credibility - @stakes.sum(stake => stake.venue.cost)
+}
+
+// Returns how good a bump looks before unsealing. This has no part in its score.
+pub fn Hunt.open_sigma(self, bracket: Bracket) -> Tenths {
+  background.measure(@open, bracket, @brackets()).sigma
 }
 
 // Returns the position of the first stake that shares a channel with this bracket.

@@ -2,7 +2,7 @@
 import math { tau }
 import random { Rng }
 import ./dice
-import ./spectrum { Batch, Channel, batch_size, channel_count }
+import ./spectrum { Batch, Bracket, Channel, batch_size, channel_count }
 
 // A particle's collisions form a bell curve with this center and standard deviation. `collisions`
 // is the number that it adds to an average batch.
@@ -60,6 +60,12 @@ fn invent_particle(region: Int, background: [F64], edit rng: Rng) -> Particle {
 }
 
 fn between(low: F64, high: F64, edit rng: Rng) -> F64 { low + (high - low) * rng.float() }
+
+// Returns the range in which this particle stands out best.
+pub fn Particle.peak(self) -> Bracket {
+  reach = (peak_reach * @spread).round().to_int() else panic("a spread is finite")
+  Bracket { start: @center - reach, end: @center + reach + 1 }
+}
 
 fn Particle.collisions_in(self, channel: Int) -> F64 {
   distance = F64(channel - @center) / @spread

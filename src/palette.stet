@@ -13,6 +13,7 @@ pub const strong = Style { bold: true }
 pub const faint = Style { color: :numbered(244) }
 pub const accent = Style { color: bright_blue, bold: true }
 pub const staked = Style { color: :numbered(170), bold: true }
+pub const success = Style { color: :numbered(35), bold: true }
 pub const warning = Style { color: :numbered(203), bold: true }
 pub const exciting = Style { color: orange, bold: true }
 

@@ -1,14 +1,17 @@
 // What the screen shows, and what each key does.
+part verdicts, debriefing
+
 import extra/term_ui as ui
-import extra/tui { Key, Run }
+import extra/tui { Key, Run, Style }
 import ./app { App }
 import ./background
 import ./chart
 import ./figures { letter, rounded, sigmas, signed }
+import ./hunt { Outcome, Results }
 import ./lens { Lens }
 import ./palette { accent, exciting, faint, plain, run, staked, strong, warning }
-import ./spectrum
-import ./stakes { Venue, starting_credibility }
+import ./spectrum { Batch }
+import ./stakes { Venue, Verdict, starting_credibility }
 
 // A page is a little under half of the narrowest screen, so that no bump is skipped over.
 const page_bins = 32
@@ -22,18 +25,27 @@ pub fn show(edit app: App) {
     false
   })
 
-  search_screen(edit app)
+  match app.screen {
+    :search => search_screen(edit app)
+    :confirmation => {
+      search_screen(edit app)
+      confirmation_dialog(edit app)
+    }
+    :suspense(index) => suspense_screen(edit app, index)
+    :verdict(index) => verdict_screen(edit app, index)
+    :debriefing => debriefing_screen(edit app)
+  }
+
   if is_typed('q') { ui.quit() }
 }
 
 fn search_screen(edit app: App) {
-  header(app)
-  ui.canvas((edit frame) => chart.draw(edit frame, app.hunt.open, app.lens, app.hunt.brackets()))
-  readout(app)
+  header(app, "open", app.hunt.open, credibility_meter(app.hunt.unspent()))
+  plot(app, app.hunt.open)
   stake_list(app)
   if app.notice.is_empty() { venue_menu(app) } else { line([run(" {app.notice}", warning)]) }
   key_line([("←→", "pan"), ("PgUp PgDn", "jump"), ("↑↓", "bin width"), ("[ ]", "bracket size")])
-  key_line([("Tab", "next claim"), ("x", "withdraw"), ("q", "quit")])
+  key_line([("Tab", "next claim"), ("x", "withdraw"), ("u", "unseal"), ("q", "quit")])
 
   steer(edit app.lens)
   for index, venue in Venue.all {
@@ -42,6 +54,7 @@ fn search_screen(edit app: App) {
 
   if is_typed('x') { app.withdraw() }
   if ui.is_pressed(:tab) { app.visit_next_stake() }
+  if is_typed('u') { app.screen = :confirmation }
 }
 
 fn venue_key(index: Int) -> Char { Char(u8('1' + index)) }
@@ -68,9 +81,9 @@ fn stake_list(app: App) {
 
   var runs = List<Run>()
   for index, stake in app.hunt.stakes {
-    measured = background.measure(app.hunt.open, stake.bracket, app.hunt.brackets())
+    sigma = app.hunt.open_sigma(stake.bracket)
     runs.push(run(" {letter(index)}", staked))
-    runs.push(run(" {spectrum.lowest_mass + stake.bracket.middle()} {sigmas(measured.sigma)} "))
+    runs.push(run(" {spectrum.lowest_mass + stake.bracket.middle()} {sigmas(sigma)} "))
     runs.push(run("{"●".repeat(stake.venue.cost)} ", staked))
   }
 
@@ -87,20 +100,31 @@ fn is_typed(char: Char) -> Bool { ui.is_pressed(:char(char)) }
 
 fn is_any_pressed(keys: [Key]) -> Bool { keys.any(key => ui.is_pressed(key)) }
 
-fn header(app: App) {
-  total = app.hunt.open.rebinned(app.lens.bin_width).sum()
-  line([
+fn header(app: App, batch_name: Str, batch: Batch, status: [Run]) {
+  total = batch.rebinned(app.lens.bin_width).sum()
+  title = [
     run(" Hunt {app.hunt.seed}", accent),
-    run("  {total.with_commas()} collisions in {app.lens.bin_width} GeV bins", faint),
-    run("  credibility ", faint),
-    run("●".repeat(app.hunt.unspent()), staked),
-    run("○".repeat(starting_credibility - app.hunt.unspent()), faint),
-  ])
+    run("  {batch_name} batch", strong),
+    run("  {total.with_commas()} events in {app.lens.bin_width} GeV bins  ", faint),
+  ]
+
+  line(title + status)
 }
 
-fn readout(app: App) {
+fn credibility_meter(unspent: Int) -> List<Run> {
+  [
+    run("●".repeat(unspent), staked),
+    run("○".repeat(starting_credibility - unspent), faint),
+    run(" {unspent} left", staked),
+  ]
+}
+
+// Shows the chart, and under it the numbers for the bracket.
+fn plot(app: App, batch: Batch) {
+  ui.canvas((edit frame) => chart.draw(edit frame, batch, app.lens, app.hunt.brackets()))
+
   bracket = app.lens.bracket()
-  measured = background.measure(app.hunt.open, bracket, app.hunt.brackets())
+  measured = background.measure(batch, bracket, app.hunt.brackets())
   expected = rounded(measured.expected)
   line([
     run(" {bracket.masses()} GeV", accent),

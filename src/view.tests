@@ -22,7 +22,7 @@ fn Game.press(edit self, keys: Str) -> Text {
 test "each bin width shows a million collisions" {
   var game = Game.new(7)
   for width in [64, 32, 16, 8, 4, 2, 1, 1] {
-    expect game.press("").contains("1,000,000 collisions in {width} GeV bins")
+    expect game.press("").contains("1,000,000 events in {width} GeV bins")
     _ = game.press(up)
   }
 
@@ -47,8 +47,8 @@ test "the readout compares the bracket with the background" {
 test "a claim spends credibility, and withdrawing it gives that back" {
   var game = Game.new(7)
   screen = game.press(up.repeat(3) + "LL2")
-  expect screen.contains("credibility ●●●●●●○○○○") and screen.contains(" A 1260 -1.3σ ●●●●\n")
-  expect game.press("x").contains("credibility ●●●●●●●●●●")
+  expect screen.contains("●●●●●●○○○○ 6 left") and screen.contains(" A 1260 -1.3σ ●●●●\n")
+  expect game.press("x").contains("●●●●●●●●●● 10 left")
 }
 
 test "a claim that's refused says why, until the next key" {
@@ -65,4 +65,53 @@ test "Tab returns to each claim's exact range, whatever the bins are by then" {
   expect game.press("\t").contains(" 742–747 GeV")
   expect game.press("\t").contains(" 984–1024 GeV")
   expect game.press("\t").contains(" 742–747 GeV")
+}
+
+// In hunt 4 there's one particle, at 3943 GeV. This stakes a press conference on it, and then a
+// seminar on chance.
+fn game_with_two_claims() -> Game {
+  var game = Game.new(4)
+  game.app.lens.aim_at(spectrum.Bracket { start: 3732, end: 3756 })
+  _ = game.press("3" + home + "1")
+  game
+}
+
+test "unsealing asks first, and no other key gets through" {
+  var game = game_with_two_claims()
+  expect game.press("u").contains("This locks your 2 claims")
+  _ = game.press("x" + right + "n")
+  expect not game.app.hunt.is_unsealed and game.app.hunt.stakes.size == 2
+  expect game.app.screen == :search
+}
+
+test "the claims are tested in turn, and the score gives away no verdict early" {
+  var game = game_with_two_claims()
+  var screen = game.press("uy")
+  expect screen.contains("open batch") and screen.contains("credibility 10")
+
+  game.session.advance(2s)
+  screen = game.press("")
+  expect screen.contains("sealed batch") and screen.contains(" 3932–3956 GeV")
+  expect screen.contains("CONFIRMED. You gain 7") and screen.contains("credibility 17")
+
+  screen = game.press("\r\r")
+  expect screen.contains("REFUTED. You lose 2") and screen.contains("credibility 15")
+
+  screen = game.press("\r")
+  expect screen.contains("credibility 10 → 15")
+  expect screen.contains("CONFIRMED    +7   particle")
+    and screen.contains("REFUTED      -2   chance")
+  expect screen.contains("Real particle at 3943 GeV") and screen.contains("your claim A")
+}
+
+test "the debriefing names a particle that was missed, or says that there was none" {
+  var missed = Game.new(4), empty = Game.new(10)
+  expect missed.press("uy").contains("you missed it")
+  expect empty.press("uy").contains("There was no particle.")
+}
+
+test "the next hunt starts afresh" {
+  var game = game_with_two_claims()
+  screen = game.press("uy\r\r\r\rn")
+  expect screen.contains("Hunt 5  open batch") and screen.contains("10 left")
 }
