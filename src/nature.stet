@@ -13,7 +13,7 @@ pub data Nature { background: List<F64>, particles: List<Particle> }
   where background.size == channel_count
 
 // A real peak has about this significance in one batch. The best bump that noise makes is usually
-// near 3.8 sigma, so the player can't be sure of either.
+// near 4 sigma, so the player can't be sure of either.
 const weakest_sigma = 3.8
 const strongest_sigma = 5.4
 
