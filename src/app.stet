@@ -1,15 +1,22 @@
 // The state of the interface, and what the player can do to it.
 import ./figures { letter }
-import ./hunt { Hunt, Refusal, Seed }
+import ./hunt { Hunt, Refusal, Results, Seed }
 import ./lens { Lens }
+import ./noise { Trials }
 import ./stakes { Stake, Venue }
 
 // The stakes are tested one by one. `suspense` shows one in the open batch for a moment, so that
 // the player sees it stand or melt when `verdict` shows the same range in the sealed batch.
 pub type Screen = search | confirmation | suspense(index: Size) | verdict(index: Size) | debriefing
 
-// `notice` says why the last key did nothing.
-pub data App { hunt: Hunt, lens: Lens, screen: Screen = :search, notice: Text = "" }
+// `notice` says why the last key did nothing. The noise `trials` begin at unsealing.
+pub data App {
+  hunt: Hunt,
+  lens: Lens,
+  screen: Screen = :search,
+  notice: Text = "",
+  trials: Trials? = none,
+}
 
 pub fn App.new(seed: Seed) -> App { App { hunt: Hunt.new(seed), lens: Lens.new() } }
 
@@ -45,8 +52,11 @@ pub fn App.visit_next_stake(edit self) {
 
 pub fn App.unseal(edit self) {
   @hunt.unseal()
+  @trials = Trials.new(@results().nature, @hunt.seed)
   @test_stake(0)
 }
+
+pub fn App.results(self) -> Results { @hunt.results() else panic("the hunt has been unsealed") }
 
 // Goes on to the stake at this position, or to the debriefing if there are no more.
 pub fn App.test_stake(edit self, index: Size) {

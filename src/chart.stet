@@ -198,7 +198,7 @@ fn draw_excess(edit frame: Frame, band: Band, bars: [Bar]) {
 }
 
 // Returns the cell for a bar that reaches this many eighths above the cell's bottom.
-fn block(eighths: Int) -> Str { blocks[eighths.clamp(0, 8)] }
+pub fn block(eighths: Int) -> Str { blocks[eighths.clamp(0, 8)] }
 
 fn put_scale(edit frame: Frame, row: Int, label: Str, edge: Str) {
   frame.put(gutter - 1 - label.char_count(), row, label, faint)

@@ -1,8 +1,18 @@
-// The debriefing: the score, and what was really there.
+// The debriefing: the score, what was really there, and what chance alone can do.
 part of view
 
+// The trials run a few at a time, so that the player sees them pile up and keys still work. This
+// number divides `noise.trial_count`.
+const trials_per_tick = 10
+const trial_tick = 25ms
+
 fn debriefing_screen(edit app: App) {
-  results = results_of(app)
+  results = app.results()
+  edit trials = app.trials else panic("the trials begin at unsealing")
+  if not trials.is_finished() and ui.every("trials", trial_tick) {
+    for _ in 0..trials_per_tick { trials.run_one() }
+  }
+
   line([
     run(" Hunt {app.hunt.seed}", accent),
     run("  debriefing  ", strong),
@@ -10,10 +20,11 @@ fn debriefing_screen(edit app: App) {
     run("  {reputation(results.credibility())}"),
   ])
   ui.label("")
-  outcome_table(app, results)
+  outcome_table(app.hunt, results, trials)
   ui.label("")
-  particle_list(app, results)
-  ui.spacer()
+  particle_list(app.hunt, results)
+  ui.label("")
+  noise_panel(app.hunt, trials)
   key_line([("n", "next hunt"), ("q", "quit")])
   if is_typed('n') { app.start_next_hunt() }
 }
@@ -27,41 +38,55 @@ table reputation(credibility: Int) -> Str {
   else    => "Stockholm is on the phone."
 }
 
-fn outcome_table(app: App, results: Results) {
+fn outcome_table(hunt: Hunt, results: Results, trials: Trials) {
   if results.outcomes.is_empty() { return ui.label(" You made no claim.") }
 
-  ui.label("   GeV         open  sealed  verdict           truth", style: faint)
+  ui.label(
+    "   GeV         open  sealed  verdict           truth     noise did as well",
+    style: faint,
+  )
   for index, outcome in results.outcomes {
     bracket = outcome.stake.bracket
+    sigma = hunt.open_sigma(bracket)
     verdict = verdict_run(outcome.verdict)
     is_real = results.nature.particles.any(particle => particle.peak().overlaps(bracket))
     line([
       run(" {letter(index)} ", staked),
       run(bracket.masses().pad_end(10)),
-      run(sigmas(app.hunt.open_sigma(bracket)).pad_start(6)),
+      run(sigmas(sigma).pad_start(6)),
       run("{sigmas(outcome.measured.sigma).pad_start(8)}  "),
       run("{verdict.text.pad_end(12)}{signed(outcome.gain()).pad_start(3)}   ", verdict.style),
       if is_real { run("particle", palette.success) } else { run("chance  ") },
+      run("{trials.count_reaching(sigma).with_commas().pad_start(7)} in {trial_total(trials)}"),
     ])
   }
 }
 
-fn particle_list(app: App, results: Results) {
+fn particle_list(hunt: Hunt, results: Results) {
   if results.nature.particles.is_empty() {
     return ui.label(" There was no particle. Every bump in this hunt was chance.", style: strong)
   }
 
   for particle in results.nature.particles {
     peak = particle.peak()
-    sealed = background.measure(results.sealed, peak, app.hunt.brackets())
+    sealed = background.measure(results.sealed, peak, hunt.brackets())
     line([
       run(" ★ Real particle at {spectrum.lowest_mass + particle.center} GeV", palette.success),
-      run(" ({sigmas(app.hunt.open_sigma(peak))} open, {sigmas(sealed.sigma)} sealed): ", faint),
-      if app.hunt.find_overlap(peak) is some(index) {
+      run(" ({sigmas(hunt.open_sigma(peak))} open, {sigmas(sealed.sigma)} sealed): ", faint),
+      if hunt.find_overlap(peak) is some(index) {
         run("your claim {letter(index)}")
       } else {
         run("you missed it")
       },
     ])
   }
+}
+
+fn trial_total(trials: Trials) -> Text { trials.best_bumps.size.with_commas() }
+
+fn noise_panel(hunt: Hunt, trials: Trials) {
+  line([run(" The best bump in each of {trial_total(trials)} batches of pure noise", strong)])
+  claimed = hunt.stakes.map(stake => hunt.open_sigma(stake.bracket))
+  ui.canvas((edit frame) => noise_chart.draw(edit frame, trials.best_bumps, claimed))
+  ui.label(" Chance could pick any range in the open batch, but only yours in the sealed.")
 }

@@ -9,10 +9,6 @@ table verdict_run(verdict: Verdict) -> Run {
   :refuted      => run("REFUTED", warning)
 }
 
-fn results_of(app: App) -> Results {
-  app.hunt.results() else panic("this screen comes after unsealing")
-}
-
 fn confirmation_dialog(edit app: App) {
   ui.dialog("unseal", "Unseal the second batch?", gap: 1, () => {
     count = app.hunt.stakes.size
@@ -32,7 +28,7 @@ fn confirmation_dialog(edit app: App) {
 }
 
 fn suspense_screen(edit app: App, index: Size) {
-  header(app, "open", app.hunt.open, running_score(results_of(app), index))
+  header(app, "open", app.hunt.open, running_score(app.results(), index))
   plot(app, app.hunt.open)
   announcement(app, index)
   line([run(" The sealed collisions are coming in…", faint)])
@@ -44,7 +40,7 @@ fn suspense_screen(edit app: App, index: Size) {
 }
 
 fn verdict_screen(edit app: App, index: Size) {
-  results = results_of(app)
+  results = app.results()
   outcome = results.outcomes[index]
   header(app, "sealed", results.sealed, running_score(results, index + 1))
   plot(app, results.sealed)

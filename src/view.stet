@@ -7,8 +7,10 @@ import ./app { App }
 import ./background
 import ./chart
 import ./figures { letter, rounded, sigmas, signed }
-import ./hunt { Outcome, Results }
+import ./hunt { Hunt, Outcome, Results }
 import ./lens { Lens }
+import ./noise { Trials }
+import ./noise_chart
 import ./palette { accent, exciting, faint, plain, run, staked, strong, warning }
 import ./spectrum { Batch }
 import ./stakes { Venue, Verdict, starting_credibility }

@@ -115,3 +115,22 @@ test "the next hunt starts afresh" {
   screen = game.press("uy\r\r\r\rn")
   expect screen.contains("Hunt 5  open batch") and screen.contains("10 left")
 }
+
+test "the debriefing counts how often a thousand batches of noise matched each claim" {
+  set_time_limit(120s)
+  var game = game_with_two_claims()
+  _ = game.press("uy\r\r\r\r")
+  for _ in 0..110 {
+    game.session.advance(trial_tick)
+    _ = game.press("")
+  }
+
+  lines = game.press("").lines().map(text => "{text}")
+  best_bumps = (game.app.trials else panic("it's unsealed")).best_bumps
+  expect best_bumps.size == 1000 and game.session.next_timeout() is none
+
+  // The particle's bump was 4.5 sigma in the open batch, and the other claim had no bump at all.
+  expect lines[3].starts_with(" A 3932–3956   4.5σ")
+  expect lines[3].ends_with(" {best_bumps.count(best => best >= 45)} in 1,000")
+  expect lines[4].ends_with(" 1,000 in 1,000")
+}
