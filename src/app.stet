@@ -3,11 +3,18 @@ import ./figures { letter }
 import ./hunt { Hunt, Refusal, Results, Seed }
 import ./lens { Lens }
 import ./noise { Trials }
+import ./spectrum { Bracket }
 import ./stakes { Stake, Venue }
 
 // The stakes are tested one by one. `suspense` shows one in the open batch for a moment, so that
 // the player sees it stand or melt when `verdict` shows the same range in the sealed batch.
-pub type Screen = search | confirmation | suspense(index: Size) | verdict(index: Size) | debriefing
+pub type Screen =
+  | search
+  | confirmation
+  | suspense(index: Size)
+  | verdict(index: Size)
+  | debriefing
+  | review(shows_sealed: Bool)
 
 // `notice` says why the last key did nothing. The noise `trials` begin at unsealing.
 pub data App {
@@ -41,13 +48,20 @@ fn App.explain(edit self, refusal: Refusal) {
   }
 }
 
-// Returns the position of the stake that the bracket is exactly on.
-pub fn App.selected_stake(self) -> Size? { @hunt.brackets().find(@lens.bracket()) }
+// Returns the real particles' ranges, once the player may know them.
+pub fn App.revealed_peaks(self) -> List<Bracket> {
+  if @screen is not :review(_) { return [] }
+  @results().nature.particles.map(particle => particle.peak())
+}
 
-pub fn App.visit_next_stake(edit self) {
-  if @hunt.stakes.is_empty() { return }
-  next = if @selected_stake() is some(index) { (index + 1) % @hunt.stakes.size } else { 0 }
-  @lens.aim_at(@hunt.stakes[next].bracket)
+// Goes round the stakes, and in the review the particles too.
+pub fn App.visit_next(edit self) {
+  var targets = @hunt.brackets()
+  for peak in @revealed_peaks() { targets.push_unique(peak) }
+  if targets.is_empty() { return }
+
+  next = if targets.find(@lens.bracket()) is some(index) { (index + 1) % targets.size } else { 0 }
+  @lens.aim_at(targets[next])
 }
 
 pub fn App.unseal(edit self) {

@@ -75,7 +75,8 @@ data Band { top: Int, rows: Int }
 
 fn Band.bottom(self) -> Int { @top + @rows - 1 }
 
-pub fn draw(edit frame: Frame, batch: Batch, lens: Lens, staked: [Bracket]) {
+// `peaks` are the real particles to point out.
+pub fn draw(edit frame: Frame, batch: Batch, lens: Lens, staked: [Bracket], peaks: [Bracket]) {
   // Layout can offer a frame that's too small for any plot.
   if frame.columns <= gutter or frame.rows < 11 { return }
 
@@ -96,6 +97,10 @@ pub fn draw(edit frame: Frame, batch: Batch, lens: Lens, staked: [Bracket]) {
   draw_bracket(edit frame, axis_row, window, lens.bracket(), accent)
   for index, bracket in staked {
     draw_marker(edit frame, axis_row, window, bracket.middle(), letter(index), palette.staked)
+  }
+
+  for peak in peaks {
+    draw_marker(edit frame, axis_row + 1, window, peak.middle(), "★", palette.success)
   }
 }
 

@@ -4,7 +4,7 @@ fn spike(count: spectrum.Count) -> List<Text> {
   for _ in 0..6 { lens.halve_bins() }
   var batch = Batch { counts: List.filled(channel_count, spectrum.Count(100)) }
   batch.counts[lens.bracket().start + 1] = count
-  draw(edit frame, batch, lens, [])
+  draw(edit frame, batch, lens, [], [])
   frame.text().lines().map(line => "{line.trim_end()}")
 }
 

@@ -25,8 +25,30 @@ fn debriefing_screen(edit app: App) {
   particle_list(app.hunt, results)
   ui.label("")
   noise_panel(app.hunt, trials)
-  key_line([("n", "next hunt"), ("q", "quit")])
+  key_line([("v", "view the data"), ("n", "next hunt"), ("q", "quit")])
   if is_typed('n') { app.start_next_hunt() }
+  if is_typed('v') { app.screen = :review(true) }
+}
+
+// Lets the player look through both batches, with the real particles marked.
+fn review_screen(edit app: App, shows_sealed: Bool) {
+  results = app.results()
+  batch = if shows_sealed { results.sealed } else { app.hunt.open }
+  status = running_score(results, results.outcomes.size)
+  header(app, if shows_sealed { "sealed" } else { "open" }, batch, status)
+  plot(app, batch)
+  steering_keys()
+  key_line([
+    ("Tab", "next claim or ★ particle"),
+    ("b", "other batch"),
+    ("v", "debriefing"),
+    ("q", "quit"),
+  ])
+
+  steer(edit app.lens)
+  if ui.is_pressed(:tab) { app.visit_next() }
+  if is_typed('b') { app.screen = :review(not shows_sealed) }
+  if is_any_pressed([:char('v'), :escape]) { app.screen = :debriefing }
 }
 
 table reputation(credibility: Int) -> Str {

@@ -36,6 +36,7 @@ pub fn show(edit app: App) {
     :suspense(index) => suspense_screen(edit app, index)
     :verdict(index) => verdict_screen(edit app, index)
     :debriefing => debriefing_screen(edit app)
+    :review(shows_sealed) => review_screen(edit app, shows_sealed)
   }
 
   if is_typed('q') { ui.quit() }
@@ -46,7 +47,7 @@ fn search_screen(edit app: App) {
   plot(app, app.hunt.open)
   stake_list(app)
   if app.notice.is_empty() { venue_menu(app) } else { line([run(" {app.notice}", warning)]) }
-  key_line([("←→", "pan"), ("PgUp PgDn", "jump"), ("↑↓", "bin width"), ("[ ]", "bracket size")])
+  steering_keys()
   key_line([("Tab", "next claim"), ("x", "withdraw"), ("u", "unseal"), ("q", "quit")])
 
   steer(edit app.lens)
@@ -55,7 +56,7 @@ fn search_screen(edit app: App) {
   }
 
   if is_typed('x') { app.withdraw() }
-  if ui.is_pressed(:tab) { app.visit_next_stake() }
+  if ui.is_pressed(:tab) { app.visit_next() }
   if is_typed('u') { app.screen = :confirmation }
 }
 
@@ -123,7 +124,15 @@ fn credibility_meter(unspent: Int) -> List<Run> {
 
 // Shows the chart, and under it the numbers for the bracket.
 fn plot(app: App, batch: Batch) {
-  ui.canvas((edit frame) => chart.draw(edit frame, batch, app.lens, app.hunt.brackets()))
+  ui.canvas(
+    (edit frame) => chart.draw(
+      edit frame,
+      batch,
+      app.lens,
+      app.hunt.brackets(),
+      app.revealed_peaks(),
+    )
+  )
 
   bracket = app.lens.bracket()
   measured = background.measure(batch, bracket, app.hunt.brackets())
@@ -138,6 +147,10 @@ fn plot(app: App, batch: Batch) {
     run(signed(measured.seen - expected)),
     run("  {sigmas(measured.sigma)}", if measured.sigma >= tempting { exciting } else { strong }),
   ])
+}
+
+fn steering_keys() {
+  key_line([("←→", "pan"), ("PgUp PgDn", "jump"), ("↑↓", "bin width"), ("[ ]", "bracket size")])
 }
 
 fn steer(edit lens: Lens) {

@@ -134,3 +134,16 @@ test "the debriefing counts how often a thousand batches of noise matched each c
   expect lines[3].ends_with(" {best_bumps.count(best => best >= 45)} in 1,000")
   expect lines[4].ends_with(" 1,000 in 1,000")
 }
+
+test "the review shows either batch, and Tab goes on from the claims to the particle" {
+  var game = game_with_two_claims()
+  expect not game.press("\t").contains("★")
+
+  var screen = game.press("uy\r\r\r\rv\t")
+  expect screen.contains("sealed batch") and screen.contains(" 3933–3954 GeV")
+  expect screen.count("★") == 3  // in the overview, under the axis and in the list of keys
+
+  screen = game.press("b")
+  expect screen.contains("open batch") and screen.contains(" 3933–3954 GeV")
+  expect game.press("v").contains("credibility 10 → 15")
+}
