@@ -9,6 +9,7 @@ import ./stakes { Stake, Venue }
 // The stakes are tested one by one. `suspense` shows one in the open batch for a moment, so that
 // the player sees it stand or melt when `verdict` shows the same range in the sealed batch.
 pub type Screen =
+  | briefing
   | search
   | confirmation
   | suspense(index: Size)

@@ -39,6 +39,7 @@ fn run_on_screen(edit app: App) -> ui.Ending {
 fn main() -> u8 {
   options = cli.read<Options>("bump") catch e { return cli.report(e) }
   var app = App.new(options.hunt else Seed(Random.below(random_hunts)))
+  app.screen = :briefing
   ending = run_on_screen(edit app) catch e {
     return io.report(1, "bump: can't use the terminal: {e}")
   }

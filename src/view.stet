@@ -1,5 +1,5 @@
 // What the screen shows, and what each key does.
-part verdicts, debriefing
+part briefing, verdicts, debriefing
 
 import extra/term_ui as ui
 import extra/tui { Key, Run, Style }
@@ -13,7 +13,10 @@ import ./noise { Trials }
 import ./noise_chart
 import ./palette { accent, exciting, faint, plain, run, staked, strong, warning }
 import ./spectrum { Batch }
-import ./stakes { Venue, Verdict, starting_credibility }
+import ./stakes { Venue, Verdict, confirming_sigma, inconclusive_sigma, starting_credibility }
+
+const least_columns = 80
+const least_rows = 24
 
 // A page is a little under half of the narrowest screen, so that no bump is skipped over.
 const page_bins = 32
@@ -27,7 +30,19 @@ pub fn show(edit app: App) {
     false
   })
 
+  ui.with_size((columns, rows) => {
+    if columns >= least_columns and rows >= least_rows { return current_screen(edit app) }
+    ui.text(
+      "The game needs {least_columns} columns and {least_rows} rows. Make the window larger, or press q to quit."
+    )
+  })
+
+  if is_typed('q') { ui.quit() }
+}
+
+fn current_screen(edit app: App) {
   match app.screen {
+    :briefing => briefing_screen(edit app)
     :search => search_screen(edit app)
     :confirmation => {
       search_screen(edit app)
@@ -38,8 +53,6 @@ pub fn show(edit app: App) {
     :debriefing => debriefing_screen(edit app)
     :review(shows_sealed) => review_screen(edit app, shows_sealed)
   }
-
-  if is_typed('q') { ui.quit() }
 }
 
 fn search_screen(edit app: App) {
@@ -48,7 +61,13 @@ fn search_screen(edit app: App) {
   stake_list(app)
   if app.notice.is_empty() { venue_menu(app) } else { line([run(" {app.notice}", warning)]) }
   steering_keys()
-  key_line([("Tab", "next claim"), ("x", "withdraw"), ("u", "unseal"), ("q", "quit")])
+  key_line([
+    ("Tab", "next claim"),
+    ("x", "withdraw"),
+    ("u", "unseal"),
+    ("?", "rules"),
+    ("q", "quit"),
+  ])
 
   steer(edit app.lens)
   for index, venue in Venue.all {
@@ -57,6 +76,7 @@ fn search_screen(edit app: App) {
 
   if is_typed('x') { app.withdraw() }
   if ui.is_pressed(:tab) { app.visit_next() }
+  if is_typed('?') { app.screen = :briefing }
   if is_typed('u') { app.screen = :confirmation }
 }
 

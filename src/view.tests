@@ -147,3 +147,19 @@ test "the review shows either batch, and Tab goes on from the claims to the part
   expect screen.contains("open batch") and screen.contains(" 3933–3954 GeV")
   expect game.press("v").contains("credibility 10 → 15")
 }
+
+test "the rules fit on the smallest screen, and reading them changes nothing" {
+  var game = game_with_two_claims()
+  before = game.press("")
+  rules = game.press("?")
+  expect rules.contains("you lose your stake") and not rules.contains("…")
+  expect game.press("\r") == before
+}
+
+test "a window that's too small says so, and takes no key but q" {
+  var game = Game.new(4, each((79, 24), (80, 23)))
+  expect game.press("1").contains("The game needs 80 columns and 24 rows.")
+  expect game.app.hunt.stakes.is_empty()
+  _ = game.press("q")
+  expect game.session.has_quit()
+}

@@ -1,0 +1,61 @@
+// The rules of the game, which are shown at the start and on request.
+part of view
+
+fn briefing_screen(edit app: App) {
+  ui.column(padding: (2, 0), () => {
+    line([
+      run("HUNT FOR THE BUMP", accent),
+      run("   ▇▆▅▄▄", Style { color: palette.blue }),
+      run("▅▇▅", exciting),
+      run("▃▂▂▁▁▁", Style { color: palette.blue }),
+    ])
+    ui.label("")
+    ui.text(
+      "You have a million collisions, plotted by mass. A new particle would show as a bump above the smooth background. There may be up to three, or none. Most bumps are chance. A second million collisions is sealed in the vault."
+    )
+    step(
+      "1 Search",
+      "Pan with ← → and PgUp PgDn, change the bin width with ↑ ↓, and size your bracket with [ ]. The lower plot shows each bin's excess in σ, the usual size of its noise. Real peaks span 10–30 GeV.",
+    )
+    step(
+      "2 Stake",
+      "You have {starting_credibility} credibility. Press 1, 2 or 3 to claim the bracket at a seminar, in a paper or at a press conference. The louder you are, the more you stake ● and the more you can win.",
+    )
+    step(
+      "3 Unseal",
+      "Press u to lock your claims and test those exact ranges on the sealed batch. Nothing else counts.",
+    )
+    ui.label("")
+    payout(
+      "{sigmas(confirming_sigma)} or more",
+      :confirmed,
+      "you keep your stake, and win the prize",
+    )
+    payout("{sigmas(inconclusive_sigma)} or more", :inconclusive, "you keep your stake")
+    payout("less", :refuted, "you lose your stake")
+  })
+
+  ui.spacer()
+  key_line([("Enter", "search"), ("q", "quit")])
+  if is_go_on_pressed() or ui.is_pressed(:escape) { app.screen = :search }
+}
+
+const step_indent = 10
+
+fn step(title: Str, text: Str) {
+  ui.label("")
+  ui.row(() => {
+    ui.label(title, style: exciting, width: :fixed(step_indent))
+    ui.text(text, width: :fill)
+  })
+}
+
+fn payout(condition: Str, verdict: Verdict, reward: Str) {
+  name = verdict_run(verdict)
+  indent = " ".repeat(step_indent)
+  line([
+    run("{indent}{condition.pad_end(14)}"),
+    run(name.text.pad_end(14), name.style),
+    run(reward),
+  ])
+}
