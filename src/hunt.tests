@@ -67,3 +67,41 @@ test "only the sealed collisions inside a bracket decide its verdict" {
   expect results.outcomes.map(outcome => outcome.verdict) == [:refuted, :confirmed, :inconclusive]
   expect results.credibility() == 10 - 4 + 6
 }
+
+// Returns the bumps of 3 sigma or more that a patient player would find, best first.
+fn tempting_bumps(hunt: Hunt) -> List<Bracket> {
+  curve = background.Background.fit(hunt.open, [])
+  var candidates = List<(F64, Bracket)>()
+  for size in [4, 8, 12, 16, 24, 32] {
+    for start in 0..=4096 - size by 2 {
+      bracket = Bracket { start, end: start + size }
+      expected = curve.expected(bracket.start, bracket.end)
+      sigma = background.significance(hunt.open.count_in(bracket), expected)
+      if sigma >= 3.0 { candidates.push((sigma, bracket)) }
+    }
+  }
+
+  var bumps = List<Bracket>()
+  for (_, bracket) in candidates.sorted_by(((sigma, _)) => -sigma) {
+    if not bumps.any(bump => bump.overlaps(bracket)) { bumps.push(bracket) }
+  }
+
+  bumps
+}
+
+test "most tempting bumps are chance, and the sealed batch tells them from particles" {
+  set_time_limit(120s)
+  var real = List<Tenths>(), chance = List<Tenths>()
+  for seed in 0..200 {
+    hunt = Hunt.new(Seed(seed))
+    for bump in tempting_bumps(hunt) {
+      sigma = background.measure(hunt.sealed, bump, []).sigma
+      is_real = hunt.nature.particles.any(particle => particle.peak().overlaps(bump))
+      if is_real { real.push(sigma) } else { chance.push(sigma) }
+    }
+  }
+
+  expect real.size > 200 and chance.size > 2 * real.size
+  expect real.count(sigma => sigma >= 30) > real.size * 3 / 4
+  expect chance.count(sigma => sigma >= 30) < chance.size / 100
+}

@@ -106,7 +106,7 @@ fn stake_list(app: App) {
   for index, stake in app.hunt.stakes {
     sigma = app.hunt.open_sigma(stake.bracket)
     runs.push(run(" {letter(index)}", staked))
-    runs.push(run(" {spectrum.lowest_mass + stake.bracket.middle()} {sigmas(sigma)} "))
+    runs.push(run(" {spectrum.lowest_mass + stake.bracket.middle()} {sigmas(sigma)}"))
     runs.push(run("{"●".repeat(stake.venue.cost)} ", staked))
   }
 
@@ -128,7 +128,7 @@ fn header(app: App, batch_name: Str, batch: Batch, status: [Run]) {
   title = [
     run(" Hunt {app.hunt.seed}", accent),
     run("  {batch_name} batch", strong),
-    run("  {total.with_commas()} events in {app.lens.bin_width} GeV bins  ", faint),
+    run("  {total.with_commas()} events, {app.lens.bin_width} GeV bins  ", faint),
   ]
 
   line(title + status)

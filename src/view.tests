@@ -22,11 +22,11 @@ fn Game.press(edit self, keys: Str) -> Text {
 test "each bin width shows a million collisions" {
   var game = Game.new(7)
   for width in [64, 32, 16, 8, 4, 2, 1, 1] {
-    expect game.press("").contains("1,000,000 events in {width} GeV bins")
+    expect game.press("").contains("1,000,000 events, {width} GeV bins")
     _ = game.press(up)
   }
 
-  expect game.press(down).contains("in 2 GeV bins")
+  expect game.press(down).contains(", 2 GeV bins")
 }
 
 test "the bracket can be panned and resized, and reaches both ends" {
@@ -47,7 +47,7 @@ test "the readout compares the bracket with the background" {
 test "a claim spends credibility, and withdrawing it gives that back" {
   var game = Game.new(7)
   screen = game.press(up.repeat(3) + "LL2")
-  expect screen.contains("●●●●●●○○○○ 6 left") and screen.contains(" A 1260 -1.3σ ●●●●\n")
+  expect screen.contains("●●●●●●○○○○ 6 left") and screen.contains(" A 1260 -1.3σ●●●●\n")
   expect game.press("x").contains("●●●●●●●●●● 10 left")
 }
 
@@ -162,4 +162,71 @@ test "a window that's too small says so, and takes no key but q" {
   expect game.app.hunt.stakes.is_empty()
   _ = game.press("q")
   expect game.session.has_quit()
+}
+
+test "five claims and the longest hunt number fit on the smallest screen" {
+  var game = Game.new(4_294_967_295)
+  expect not game.press("").contains("…")
+
+  // Each claim is on a dip, whose minus sign makes it longer.
+  _ = game.press(up.repeat(3) + end)
+  while game.app.hunt.stakes.size < 5 {
+    _ = game.press(if game.app.hunt.open_sigma(game.app.lens.bracket()) < -5 { "1" } else { "" })
+    _ = game.press(left)
+  }
+
+  expect not game.press("").contains("…")
+}
+
+table Move   | keys: Str {
+  step_left  | left
+  step_right | right
+  jump_left  | "H"
+  jump_right | "L"
+  to_start   | home
+  to_end     | end
+  finer      | up
+  finest     | "++++++"
+  coarser    | down
+  narrow     | "["
+  widen      | "]]]]]]]]]]]]]]]]]]]]]]]]]]]]]]]]]]]]]]]]"
+  seminar    | "1"
+  paper      | "2"
+  conference | "3"
+  withdraw   | "x"
+  visit      | "\t"
+  rules      | "?"
+  unseal     | "uy"
+  go_on      | "\r"
+  review     | "\r\r\r\r\r\r\r\r\r\rv"
+  flip       | "b"
+}
+
+type Moves = List<Move> where it.size <= 30
+
+test "whatever is pressed, the data stays fixed and only the locked ranges are scored" (
+  seed: u32,
+  extra: (u8, u8),
+  moves: Moves,
+) {
+  set_time_limit(120s)
+  var game = Game.new(seed, (80 + Int(extra.0), 24 + extra.1 % 40)), locked = List<stakes.Stake>()
+  var untouched = Hunt.new(seed)
+  untouched.unseal()
+  sealed = (untouched.results() else panic("it's unsealed")).sealed
+
+  for move in moves {
+    screen = game.press(move.keys)
+    expect game.app.hunt.open == untouched.open
+    if screen.contains(" GeV bins") { expect screen.contains(" 1,000,000 events") }
+
+    if game.app.hunt.results() is some(results) {
+      expect results.sealed == sealed and game.app.hunt.stakes == locked
+      expect results.outcomes.map(outcome => outcome.measured.seen)
+        == locked.map(stake => sealed.counts[stake.bracket.start..stake.bracket.end].sum())
+    } else {
+      expect not screen.contains("★") and not screen.contains("  sealed batch  ")
+      locked = game.app.hunt.stakes
+    }
+  }
 }

@@ -1,6 +1,6 @@
 // Types into the built program, PROGRAM, on a terminal of its own, and checks what it draws.
 //
-// Keep this to starting, a key or two and quitting. Test whole screens with a ui.Session.
+// It plays one whole hunt. The screens themselves are tested in src/view.tests.
 import exec
 import net
 import settings
@@ -31,6 +31,12 @@ fn main() {
   wait_for(terminal, edit screen, "HUNT FOR THE BUMP")
   terminal.add("\r".bytes)
   wait_for(terminal, edit screen, "Hunt 7")
+
+  // Stake five claims on the widest brackets, and play through to the last batch of noise.
+  terminal.add("1ll1ll1ll1ll1uy".bytes)
+  wait_for(terminal, edit screen, "The sealed batch shows")
+  terminal.add("\r".repeat(9).bytes)
+  wait_for(terminal, edit screen, "each of 1,000 batches")
   terminal.add("q".bytes)
 
   // Read to the end, since it can't end while the terminal's buffer is full.
