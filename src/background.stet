@@ -18,6 +18,11 @@ pub fn Background.fit(batch: Batch, left_out: [Bracket]) -> Background {
 
 // Returns the batch's counts, with none in place of each one that's in a bracket.
 fn blanked(batch: Batch, brackets: [Bracket]) -> List<Count?> {
+  claim result.size == channel_count
+  claim every channel, count in result {
+    count == if is_bracketed(channel, brackets) { none } else { some(batch.counts[channel]) }
+  }
+
   List.filled_by(channel_count, channel => {
     if brackets.any(bracket => bracket.holds(channel)) { none } else { batch.counts[channel] }
   })
@@ -76,6 +81,8 @@ pub data Measurement { seen: Int, expected: F64, sigma: Tenths }
 
 // Compares a bracket with a background that leaves out both it and the other brackets.
 pub fn measure(batch: Batch, bracket: Bracket, others: [Bracket]) -> Measurement {
+  claim result.seen == batch.counts[bracket.start..bracket.end].sum()
+
   background = Background.fit(batch, others + [bracket])
   seen = batch.count_in(bracket)
   expected = background.expected(bracket.start, bracket.end)
@@ -84,6 +91,34 @@ pub fn measure(batch: Batch, bracket: Bracket, others: [Bracket]) -> Measurement
   scatter = (1.0 + expected * background.relative_variance(bracket.middle())).sqrt()
   tenths = (10.0 * significance(seen, expected) / scatter).floor()
   Measurement { seen, expected, sigma: tenths.to_int() else panic("a batch has a background") }
+}
+
+spec fn is_bracketed(channel: Int, brackets: [Bracket]) -> Bool {
+  any bracket in brackets { bracket.start <= channel < bracket.end }
+}
+
+// Whatever is put inside the brackets, the fitted curve is the same.
+pub proof fn fit_ignores_brackets(a: Batch, b: Batch, brackets: [Bracket]) {
+  require every channel in 0..channel_count {
+    is_bracketed(channel, brackets) or a.counts[channel] == b.counts[channel]
+  }
+
+  claim identical(Background.fit(a, brackets), Background.fit(b, brackets))
+}
+
+// So is the estimate that a bump is measured against, even if `others` doesn't list its bracket.
+pub proof fn estimate_ignores_brackets(a: Batch, b: Batch, bracket: Bracket, others: [Bracket]) {
+  require every channel in 0..channel_count {
+    bracket.start <= channel < bracket.end
+      or is_bracketed(channel, others)
+      or a.counts[channel] == b.counts[channel]
+  }
+
+  claim if measure(a, bracket, others) returns first {
+    if measure(b, bracket, others) returns second { identical(first.expected, second.expected) }
+  }
+
+  if others.size < Size.max_items() { fit_ignores_brackets(a, b, others + [bracket]) }
 }
 
 // Returns how many standard deviations a count is above what was expected. This is the Poisson

@@ -22,6 +22,11 @@ pub type Hunt {
   // The player never stakes more credibility than she has.
   claim @stakes.sum(stake => stake.venue.cost) <= starting_credibility
 
+  // No collision counts toward two claims.
+  claim every i in 0..@stakes.size {
+    every j in 0..i { are_apart(@stakes[i].bracket, @stakes[j].bracket) }
+  }
+
   // Both batches and the truth are fixed before play.
   claim every method {
     @open == old @open and @sealed == old @sealed and identical(@nature, old @nature)
@@ -32,7 +37,11 @@ pub type Hunt {
     if old @is_unsealed { @is_unsealed and @stakes == old @stakes }
   }
 
+spec fn are_apart(a: Bracket, b: Bracket) -> Bool { a.end <= b.start or b.end <= a.start }
+
 pub fn Hunt.new(seed: Seed) -> Hunt {
+  claim result.stakes.is_empty() and not result.is_unsealed
+
   var rng = random.new(seed)
   nature = Nature.invent(edit rng)
   open = nature.collide(edit rng)
@@ -40,7 +49,11 @@ pub fn Hunt.new(seed: Seed) -> Hunt {
   Hunt { seed, open, sealed, nature }
 }
 
-pub fn Hunt.brackets(self) -> List<Bracket> { @stakes.map(stake => stake.bracket) }
+pub fn Hunt.brackets(self) -> List<Bracket> {
+  claim result.size == @stakes.size and every i, stake in @stakes { result[i] == stake.bracket }
+
+  @stakes.map(stake => stake.bracket)
+}
 
 pub fn Hunt.unspent(self) -> Int {
   starting_credibility - @stakes.sum(stake => stake.venue.cost)
@@ -59,6 +72,14 @@ pub fn Hunt.find_overlap(self, bracket: Bracket) -> Size? {
 pub type Refusal = locked | overlaps(index: Size) | too_costly
 
 pub fn Hunt.stake(edit self, stake: Stake) {
+  // A claim is accepted whenever it's in time, affordable and clear of the others.
+  claim succeeds
+    == (not old @is_unsealed
+      and (old @stakes).sum(other => other.venue.cost) + stake.venue.cost <= starting_credibility
+      and every other in old @stakes { are_apart(other.bracket, stake.bracket) })
+  claim @stakes == if succeeds { old @stakes + [stake] } else { old @stakes }
+  claim @is_unsealed == old @is_unsealed
+
   if @is_unsealed { fail Refusal.locked }
   if @find_overlap(stake.bracket) is some(index) { fail Refusal.overlaps(index) }
   if stake.venue.cost > @unspent() { fail Refusal.too_costly }
@@ -68,11 +89,19 @@ pub fn Hunt.stake(edit self, stake: Stake) {
 pub fn Hunt.withdraw(edit self, index: Size) {
   require index < @stakes.size
 
+  claim succeeds == not old @is_unsealed
+  claim if succeeds { @stakes == (old @stakes).without(index) }
+  claim @is_unsealed == old @is_unsealed
+
   if @is_unsealed { fail Refusal.locked }
   _ = @stakes.remove(index)
 }
 
-pub fn Hunt.unseal(edit self) { @is_unsealed = true }
+pub fn Hunt.unseal(edit self) {
+  claim @is_unsealed and @stakes == old @stakes
+
+  @is_unsealed = true
+}
 
 // How one stake fared in the sealed batch.
 pub data Outcome { stake: Stake, measured: Measurement, verdict: Verdict }
@@ -88,6 +117,28 @@ pub fn Results.credibility(self) -> Int {
 
 // This is the only way to the sealed batch and the truth.
 pub fn Hunt.results(self) -> Results? {
+  claim (result is not none) == @is_unsealed
+  claim if result is some(results) {
+    results.sealed == @sealed and results.outcomes.size == @stakes.size
+  }
+
+  // Each claim is scored on the sealed collisions in the bracket that was locked.
+  claim if result is some(results) {
+    every i, outcome in results.outcomes {
+      outcome.stake == @stakes[i]
+        and outcome.measured.seen
+          == @sealed.counts[@stakes[i].bracket.start..@stakes[i].bracket.end].sum()
+        and identical(
+          outcome.measured,
+          background.measure(@sealed, @stakes[i].bracket, @brackets()),
+        )
+        and outcome.verdict == verdict_for(outcome.measured.sigma)
+    }
+  }
+
+  // The player can't lose more than she staked, so she never ends in debt.
+  claim if result is some(results) { results.credibility() >= @unspent() >= 0 }
+
   if not @is_unsealed { return none }
   brackets = @brackets()
   outcomes = @stakes.map(stake => score(stake, @sealed, brackets))
@@ -97,4 +148,14 @@ pub fn Hunt.results(self) -> Results? {
 fn score(stake: Stake, sealed: Batch, brackets: [Bracket]) -> Outcome {
   measured = background.measure(sealed, stake.bracket, brackets)
   Outcome { stake, measured, verdict: verdict_for(measured.sigma) }
+}
+
+// The open batch and the truth have no part in the score: two hunts with the same sealed batch and
+// the same claims have the same outcomes.
+pub proof fn only_sealed_batch_is_scored(a: Hunt, b: Hunt) {
+  require a.sealed == b.sealed and a.stakes == b.stakes
+
+  claim if a.results() is some(first) and b.results() is some(second) {
+    identical(first.outcomes, second.outcomes)
+  }
 }

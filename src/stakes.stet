@@ -22,6 +22,8 @@ pub const confirming_sigma: Tenths = 30
 pub const inconclusive_sigma: Tenths = 20
 
 pub fn verdict_for(sigma: Tenths) -> Verdict {
+  claim (result == :confirmed) == (sigma >= 30) and (result == :refuted) == (sigma < 20)
+
   if sigma >= confirming_sigma { return :confirmed }
   if sigma >= inconclusive_sigma { :inconclusive } else { :refuted }
 }
