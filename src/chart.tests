@@ -42,3 +42,12 @@ test "a dip leaves a dash where the background is, and hangs below zero" {
   expect lines[1] == "    100┤████╌████"
   expect lines[13..15] == ["       │", "       │    ▆"]
 }
+
+test "the background that's drawn leaves out a claim, wherever the bracket is" {
+  flat = Batch { counts: List.filled(channel_count, spectrum.Count(100)) }
+  var spiked = copy flat
+  spiked.counts[3000] = 50_000
+  window = Window.around(Lens.new(), 72)
+  bars = bars_in(window, spiked, Lens.new().bracket(), [Bracket { start: 3000, end: 3001 }])
+  expect bars.all(bar => rounded(bar.expected) == 6400)
+}

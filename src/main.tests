@@ -36,3 +36,8 @@ test "it says so if there's no terminal" {
   Terminal.attached = false
   expect main() == 1 and Log.lines.any(line => line.contains("can't use the terminal"))
 }
+
+test "a hunt's number has to be a whole number that fits in 32 bits" {
+  Env.arguments = [each("seven", "-1", "4294967296")]
+  expect main() == 2 and Terminal.mode is :normal
+}

@@ -230,3 +230,22 @@ test "whatever is pressed, the data stays fixed and only the locked ranges are s
     }
   }
 }
+
+test "each steering key has alternatives that do the same" {
+  (usual, other) = each(
+    (left, "h"),
+    (right, "l"),
+    (up, "k"),
+    (up, "+"),
+    (down, "j"),
+    (down, "-"),
+    ("H", "\x1b[5~"),
+    ("H", "\x1b[1;2D"),
+    ("L", "\x1b[6~"),
+    ("L", "\x1b[1;2C"),
+  )
+  var first = Game.new(7), second = Game.new(7)
+  before = first.press(up.repeat(3))
+  after = first.press(usual)
+  expect after != before and second.press(up.repeat(3) + other) == after
+}
