@@ -1,6 +1,13 @@
 import ./spectrum { Count }
 import ./stakes { Venue }
 
+// Returns this hunt with all that's hidden replaced. That includes its number, from which the rest
+// could be worked out.
+pub fn with_secrets(hunt: Hunt, seed: Seed, truth: Nature) -> Hunt {
+  var rng = random.new(seed)
+  Hunt { ..hunt, seed, sealed: truth.collide(edit rng), nature: truth }
+}
+
 test "a hunt's number fixes both of its batches" (seed: Seed) {
   first = Hunt.new(seed)
   second = Hunt.new(seed)

@@ -1,23 +1,4 @@
-// A Session runs the view with no terminal.
-
-const up = "\x1b[A"
-const down = "\x1b[B"
-const right = "\x1b[C"
-const left = "\x1b[D"
-const home = "\x1b[H"
-const end = "\x1b[F"
-
-type Game { app: App, session: ui.Session }
-
-fn Game.new(seed: u32, size: (Int, Int) = (80, 24)) -> Game {
-  Game { app: App.new(seed), session: ui.Session.new(size) }
-}
-
-// Returns the text on the screen after these keys are typed.
-fn Game.press(edit self, keys: Str) -> Text {
-  @session.send_keys(keys)
-  @session.render((edit provider) => with ui.View = edit provider { show(edit @app) }).text()
-}
+import ./player { Game, down, end, home, left, right, up }
 
 test "each bin width shows a million collisions" {
   var game = Game.new(7)

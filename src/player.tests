@@ -1,0 +1,28 @@
+// Plays the game with no terminal, for the tests of its screens.
+import extra/term_ui as ui
+import extra/tui { Frame }
+import ./app { App }
+import ./view
+
+pub const up = "\x1b[A"
+pub const down = "\x1b[B"
+pub const right = "\x1b[C"
+pub const left = "\x1b[D"
+pub const home = "\x1b[H"
+pub const end = "\x1b[F"
+
+pub data Game { app: App, session: ui.Session }
+
+pub fn Game.new(seed: u32, size: (Int, Int) = (80, 24)) -> Game {
+  Game { app: App.new(seed), session: ui.Session.new(size) }
+}
+
+pub fn Game.frame(edit self) -> Frame {
+  @session.render((edit provider) => with ui.View = edit provider { view.show(edit @app) })
+}
+
+// Returns the text on the screen after these keys are typed.
+pub fn Game.press(edit self, keys: Str) -> Text {
+  @session.send_keys(keys)
+  @frame().text()
+}
