@@ -1,3 +1,4 @@
+import ./nature { Particle }
 import ./spectrum { Count }
 import ./stakes { Venue }
 
@@ -7,6 +8,16 @@ pub fn with_secrets(hunt: Hunt, seed: Seed, truth: Nature) -> Hunt {
   var rng = random.new(seed)
   Hunt { ..hunt, seed, sealed: truth.collide(edit rng), nature: truth }
 }
+
+// Returns a hunt with these particles in place of its own.
+pub fn with_particles(hunt: Hunt, particles: List<Particle>) -> Hunt {
+  var rng = random.new(hunt.seed)
+  truth = Nature { ..hunt.nature, particles }
+  Hunt { ..hunt, open: truth.collide(edit rng), sealed: truth.collide(edit rng), nature: truth }
+}
+
+// Returns the sealed batch and the truth, without relying on `results`.
+pub fn secrets_of(hunt: Hunt) -> (Batch, Nature) { (hunt.sealed, hunt.nature) }
 
 test "a hunt's number fixes both of its batches" (seed: Seed) {
   first = Hunt.new(seed)

@@ -1,0 +1,355 @@
+// Plays whole hunts beside a plain model, which says what batch each screen has to show, and what
+// every number on it has to be. It takes `measure` and the drawing of a chart from the real code,
+// since those have tests of their own, but it chooses all of their arguments itself.
+import random
+import extra/tui { Frame, Run }
+import ./background { Measurement, Tenths }
+import ./chart
+import ./figures { sigmas, signed }
+import ./hunt { secrets_of }
+import ./lens { Lens }
+import ./nature { Nature, Particle }
+import ./noise
+import ./noise_chart
+import ./palette
+import ./player { Game, down, home, left, right, up }
+import ./spectrum { Batch, Bracket }
+
+type Side = open | sealed
+
+table Bet | key: Str | title: Str         | cost: Int | prize: Int {
+  small   | "1"      | "seminar"          | 2         | 4
+  medium  | "2"      | "paper"            | 4         | 6
+  large   | "3"      | "press conference" | 6         | 7
+}
+
+data Claim { bracket: Bracket, bet: Bet }
+
+const letters = ["A", "B", "C", "D", "E"]
+
+// The batches and the truth are copied before the first key, and never change.
+type Model {
+  game: Game,
+  seed: u32,
+  open: Batch,
+  sealed: Batch,
+  truth: Nature,
+  lens: Lens,
+  claims: List<Claim> = [],
+}
+
+fn Model.new(game: Game) -> Model {
+  (sealed, truth) = secrets_of(game.app.hunt)
+  Model {
+    game,
+    seed: game.app.hunt.seed,
+    open: game.app.hunt.open,
+    sealed,
+    truth,
+    lens: Lens.new(),
+  }
+}
+
+fn Model.brackets(self) -> List<Bracket> { @claims.map(each => each.bracket) }
+
+fn Model.unspent(self) -> Int { 10 - @claims.sum(each => each.bet.cost) }
+
+fn Model.batch(self, side: Side) -> Batch {
+  if side == :open { @open } else { @sealed }
+}
+
+fn Model.measure(self, side: Side, bracket: Bracket) -> Measurement {
+  background.measure(@batch(side), bracket, @brackets())
+}
+
+fn share_a_channel(a: Bracket, b: Bracket) -> Bool { max(a.start, b.start) < min(a.end, b.end) }
+
+fn Model.claim_at(self, bracket: Bracket) -> Size? {
+  @claims.find_where(each => share_a_channel(each.bracket, bracket))
+}
+
+fn masses(bracket: Bracket) -> Text { "{200 + bracket.start}–{200 + bracket.end}" }
+
+// Returns a row's text with single spaces, so that the model needn't know the layout.
+fn words_of(row: [Run]) -> Text { row.map(run => run.text).join("").words().list().join(" ") }
+
+// Checks the header, the chart and the readout, and returns the lines under them.
+fn Model.expect_plot(edit self, side: Side, status: Str, peaks: [Bracket] = []) -> List<Text> {
+  frame = @game.frame()
+  rows = frame.runs()
+  lines = rows.map(row => words_of(row))
+  expect lines[0]
+    == "Hunt {@seed} {side.name} batch 1,000,000 events, {@lens.bin_width} GeV bins {status}"
+
+  readout = lines.find_where(line => line.contains(" GeV seen ")) else panic("there's no readout")
+  var plot = Frame.new((frame.columns, readout - 1))
+  chart.draw(edit plot, @batch(side), @lens, @brackets(), peaks)
+  for row, runs in plot.runs() { expect rows[1 + row] == runs }
+
+  bracket = @lens.bracket()
+  measured = @measure(side, bracket)
+  seen = @batch(side).counts[bracket.start..bracket.end].sum()
+  expected = measured.expected.round().to_int() else panic("it's finite")
+  expect lines[readout]
+    == "{masses(bracket)} GeV seen {seen.with_commas()} background {expected.with_commas()} excess {signed(seen - expected)} {sigmas(measured.sigma)}"
+  expect rows[readout].last()?.style
+    == if measured.sigma >= 30 { palette.exciting } else { palette.strong }
+
+  copy lines[readout + 1..]
+}
+
+table Steer  | keys: Str {
+  step_left  | left
+  step_right | right
+  jump_left  | "H"
+  jump_right | "L"
+  to_start   | home
+  finer      | up
+  coarser    | down
+  narrow     | "["
+  widen      | "]"
+  visit      | "\t"
+}
+
+// Tab goes round the `targets`.
+fn Model.steer(edit self, steer: Steer, targets: [Bracket]) {
+  _ = @game.press(steer.keys)
+  match steer {
+    :step_left => @lens.pan(-1)
+    :step_right => @lens.pan(1)
+    :jump_left => @lens.pan(-32)
+    :jump_right => @lens.pan(32)
+    :to_start => @lens.pan(-4096)
+    :finer => @lens.halve_bins()
+    :coarser => @lens.double_bins()
+    :narrow => @lens.narrow()
+    :widen => @lens.widen()
+    :visit => if not targets.is_empty() {
+      @lens.aim_at(targets[((targets.find(@lens.bracket()) else -1) + 1) % targets.size])
+    }
+  }
+}
+
+// `aim` stands for the keys that would take the bracket to an exact range.
+type Step = steer(Steer) | aim(Bracket) | stake(Bet) | withdraw
+
+fn Model.search(edit self, step: Step) {
+  bracket = @lens.bracket()
+  match step {
+    :steer(steer) => @steer(steer, @brackets())
+    :aim(target) => {
+      @game.app.lens.aim_at(target)
+      @lens.aim_at(target)
+    }
+    :stake(bet) => {
+      _ = @game.press(bet.key)
+      if @claim_at(bracket) is none and bet.cost <= @unspent() {
+        @claims.push(Claim { bracket, bet })
+      }
+    }
+    :withdraw => {
+      _ = @game.press("x")
+      if @claim_at(bracket) is some(index) { _ = @claims.remove(index) }
+    }
+  }
+
+  meter = "{"●".repeat(@unspent())}{"○".repeat(10 - @unspent())} {@unspent()} left"
+  lines = @expect_plot(:open, meter)
+  var listed = List<Text>()
+  for index, each in @claims {
+    middle = 200 + (each.bracket.start + each.bracket.end) / 2
+    sigma = @measure(:open, each.bracket).sigma
+    listed.push("{letters[index]} {middle} {sigmas(sigma)}{"●".repeat(each.bet.cost)}")
+  }
+
+  expect if listed.is_empty() {
+    lines[0].starts_with("No claims yet.")
+  } else {
+    lines[0] == listed.join(" ")
+  }
+}
+
+data Score { verdict: Text, gain: Int, sentence: Text }
+
+fn score_for(bet: Bet, sigma: Tenths) -> Score {
+  if sigma >= 30 {
+    Score { verdict: "CONFIRMED", gain: bet.prize, sentence: "You gain {bet.prize} credibility." }
+  } else if sigma >= 20 {
+    Score { verdict: "INCONCLUSIVE", gain: 0, sentence: "You keep your stake." }
+  } else {
+    Score { verdict: "REFUTED", gain: -bet.cost, sentence: "You lose {bet.cost} credibility." }
+  }
+}
+
+// These would move the bracket or change the claims, if it weren't too late.
+const late_keys = "1x2L3+]u"
+
+// Unseals and watches each claim's test. Returns the credibility that's left.
+fn Model.hear_verdicts(edit self) -> Int {
+  _ = @game.press("uy")
+  var credibility = 10
+  for index, each in copy @claims {
+    @lens.aim_at(each.bracket)
+    announced = sigmas(@measure(:open, each.bracket).sigma)
+    announcement = "Claim {letters[index]}: your {each.bet.title} announced a bump of {announced}."
+    _ = @game.press(late_keys)
+    expect @expect_plot(:open, "credibility {credibility}")[..2]
+      == [announcement, "The sealed collisions are coming in…"]
+
+    sigma = @measure(:sealed, each.bracket).sigma
+    score = score_for(each.bet, sigma)
+    credibility += score.gain
+    _ = @game.press("\r" + late_keys)
+    expect @expect_plot(:sealed, "credibility {credibility}")[..2]
+      == [announcement, "The sealed batch shows {sigmas(sigma)}: {score.verdict}. {score.sentence}"]
+    _ = @game.press("\r")
+  }
+
+  credibility
+}
+
+// A peak reaches 1.4 standard deviations to each side.
+fn peak_of(particle: Particle) -> Bracket {
+  reach = (1.4 * particle.spread).round().to_int() else panic("it's finite")
+  Bracket { start: particle.center - reach, end: particle.center + reach + 1 }
+}
+
+fn Model.peaks(self) -> List<Bracket> { @truth.particles.map(particle => peak_of(particle)) }
+
+// Returns the best bump in each of the first batches of noise on this hunt's own background.
+fn Model.best_bumps(self, count: Size) -> List<Tenths> {
+  quiet = Nature { background: @truth.background, particles: [] }
+  var rng = random.stream(@seed, 1), bumps = List<Tenths>()
+  for _ in 0..count {
+    batch = quiet.collide(edit rng)
+    bumps.push(background.measure(batch, noise.best_bracket(batch), []).sigma)
+  }
+
+  bumps
+}
+
+fn Model.outcome_lines(self, best_bumps: [Tenths]) -> List<Text> {
+  if @claims.is_empty() { return ["You made no claim."] }
+
+  var lines: List<Text> = ["GeV open sealed verdict truth noise did as well"]
+  for index, each in @claims {
+    open = @measure(:open, each.bracket).sigma
+    sealed = @measure(:sealed, each.bracket).sigma
+    score = score_for(each.bet, sealed)
+    is_real = @peaks().any(peak => share_a_channel(peak, each.bracket))
+    cells = [
+      "{letters[index]} {masses(each.bracket)} {sigmas(open)} {sigmas(sealed)}",
+      "{score.verdict} {signed(score.gain)} {if is_real { "particle" } else { "chance" }}",
+      "{best_bumps.count(best => best >= open)} in {best_bumps.size}",
+    ]
+
+    lines.push(cells.join(" "))
+  }
+
+  lines
+}
+
+fn Model.particle_lines(self) -> List<Text> {
+  if @truth.particles.is_empty() {
+    return ["There was no particle. Every bump in this hunt was chance."]
+  }
+
+  @truth.particles.map(particle => {
+    peak = peak_of(particle)
+    open = sigmas(@measure(:open, peak).sigma)
+    sealed = sigmas(@measure(:sealed, peak).sigma)
+    fate = @claim_at(peak).map(index => "your claim {letters[index]}") else "you missed it"
+    "★ Real particle at {200 + particle.center} GeV ({open} open, {sealed} sealed): {fate}"
+  })
+}
+
+// Checks the debriefing once the first ten batches of noise are in.
+fn Model.read_debriefing(edit self, credibility: Int) {
+  _ = @game.press(late_keys)
+  @game.session.advance(25ms)
+  frame = @game.frame()
+  rows = frame.runs()
+  lines = rows.map(row => words_of(row))
+  expect lines[0].starts_with("Hunt {@seed} debriefing credibility 10 → {credibility} ")
+
+  best_bumps = @best_bumps(10)
+  expect @game.app.trials?.best_bumps == best_bumps
+  title = lines.find("The best bump in each of 10 batches of pure noise") else panic("no title")
+  expect lines[1..title].filter(line => not line.is_empty())
+    == @outcome_lines(best_bumps) + @particle_lines()
+
+  var plot = Frame.new((frame.columns, frame.rows - title - 3))
+  noise_chart.draw(edit plot, best_bumps, @claims.map(each => @measure(:open, each.bracket).sigma))
+  for row, runs in plot.runs() { expect rows[title + 1 + row] == runs }
+}
+
+// Looks at both batches after each move.
+fn Model.review(edit self, credibility: Int, moves: [Steer]) {
+  targets = @brackets() + @peaks().filter(peak => not @brackets().has(peak))
+  _ = @game.press("v")
+  for move in moves + [:visit] {
+    @steer(move, targets)
+    for side in [Side.sealed, :open] {
+      _ = @expect_plot(side, "credibility {credibility}", @peaks())
+      _ = @game.press("1x2u" + "b")
+    }
+  }
+}
+
+// Plays from unsealing to the end, and returns the credibility that's left.
+fn Model.finish(edit self, moves: [Steer]) -> Int {
+  credibility = @hear_verdicts()
+  @read_debriefing(credibility)
+  @review(credibility, moves)
+  credibility
+}
+
+type Steps = List<Step> where it.size <= 16
+type Steering = List<Steer> where it.size <= 4
+
+test "every screen agrees with a plain model" (
+  seed: u32,
+  extra: (u8, u8),
+  steps: Steps,
+  moves: Steering,
+) {
+  set_time_limit(120s)
+  var model = Model.new(Game.new(seed, (80 + extra.0 % 64, 24 + extra.1 % 16)))
+  for step in steps { model.search(step) }
+  _ = model.finish(moves)
+}
+
+// In a real hunt, a claim barely moves the background, so a fit that took one in could pass. These
+// particles are large enough to move every number.
+test "every screen agrees with the model when the claims hold huge bumps" {
+  set_time_limit(120s)
+  var game = Game.new(4)
+  game.app.hunt = hunt.with_particles(game.app.hunt, [
+    Particle { center: 600, spread: 5.0, collisions: 20_000.0 },
+    Particle { center: 2000, spread: 5.0, collisions: 10_000.0 },
+    Particle { center: 3500, spread: 5.0, collisions: 300.0 },
+  ])
+
+  // B touches a peak, and D overlaps it by one channel. C is on nothing, and E is inconclusive.
+  var model = Model.new(game)
+  for (start, end) in [(560, 640), (2008, 2030), (1000, 1128), (1980, 1994), (3488, 3497)] {
+    model.search(:aim(Bracket { start, end }))
+    model.search(:stake(:small))
+  }
+
+  model.search(:steer(:jump_left))
+  credibility = model.finish(List.filled(8, Steer.visit))
+  expect credibility == 10 + 4 + 4 - 2 + 4 + 0
+}
+
+test "the next hunt has its own batches, particles and noise" {
+  var first = Model.new(Game.new(each(3, 9, 4_294_967_295)))
+  first.search(:steer(:jump_right))
+  first.search(:stake(:large))
+  _ = first.finish([])
+  _ = first.game.press("vn")
+
+  var next = Model { ..Model.new(Game.new(first.seed +% 1)), game: first.game }
+  next.search(:stake(:medium))
+  _ = next.finish([])
+}
