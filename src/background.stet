@@ -121,6 +121,24 @@ pub proof fn estimate_ignores_brackets(a: Batch, b: Batch, bracket: Bracket, oth
   if others.size < Size.max_items() { fit_ignores_brackets(a, b, others + [bracket]) }
 }
 
+// The significance depends on the brackets only through the count in the one that's measured. That
+// covers the estimate's error too.
+pub proof fn sigma_ignores_other_brackets(a: Batch, b: Batch, bracket: Bracket, others: [Bracket]) {
+  require every channel in 0..channel_count {
+    bracket.start <= channel < bracket.end
+      or is_bracketed(channel, others)
+      or a.counts[channel] == b.counts[channel]
+  }
+
+  require a.counts[bracket.start..bracket.end].sum() == b.counts[bracket.start..bracket.end].sum()
+
+  claim if measure(a, bracket, others) returns first {
+    if measure(b, bracket, others) returns second { first.sigma == second.sigma }
+  }
+
+  if others.size < Size.max_items() { fit_ignores_brackets(a, b, others + [bracket]) }
+}
+
 // Returns how many standard deviations a count is above what was expected. This is the Poisson
 // likelihood ratio, since excess / sqrt(expected) would flatter a bump of few collisions.
 pub fn significance(seen: Int, expected: F64) -> F64 {

@@ -28,19 +28,30 @@ pub type Hunt {
   }
 
   // Both batches and the truth are fixed before play.
-  claim every method {
-    @open == old @open and @sealed == old @sealed and identical(@nature, old @nature)
-  }
+  claim every method { have_same_data(self, old self) }
 
   // Unsealing locks the claims for good.
   claim every method {
     if old @is_unsealed { @is_unsealed and @stakes == old @stakes }
   }
 
+pub spec fn have_same_data(a: Hunt, b: Hunt) -> Bool {
+  a.seed == b.seed and a.open == b.open and a.sealed == b.sealed and identical(a.nature, b.nature)
+}
+
 spec fn are_apart(a: Bracket, b: Bracket) -> Bool { a.end <= b.start or b.end <= a.start }
 
 pub fn Hunt.new(seed: Seed) -> Hunt {
-  claim result.stakes.is_empty() and not result.is_unsealed
+  claim result.seed == seed and result.stakes.is_empty() and not result.is_unsealed
+
+  // The particles that will be revealed are the ones that made both batches.
+  claim any Nature.collide(source, _) returned batch {
+    identical(source, result.nature) and batch == result.open
+  }
+
+  claim any Nature.collide(source, _) returned batch {
+    identical(source, result.nature) and batch == result.sealed
+  }
 
   var rng = random.new(seed)
   nature = Nature.invent(edit rng)
@@ -56,6 +67,8 @@ pub fn Hunt.brackets(self) -> List<Bracket> {
 }
 
 pub fn Hunt.unspent(self) -> Int {
+  claim result == 10 - @stakes.sum(stake => stake.venue.cost)
+
   starting_credibility - @stakes.sum(stake => stake.venue.cost)
 }
 
@@ -111,7 +124,18 @@ pub fn Outcome.gain(self) -> Int { @stake.venue.gain(@verdict) }
 // All that unsealing brings to light. There's an outcome for each stake, in the same order.
 pub data Results { sealed: Batch, nature: Nature, outcomes: List<Outcome> }
 
+// What an outcome is worth, in the words of the rules that the player is shown.
+spec fn payout(outcome: Outcome) -> Int {
+  match outcome.verdict {
+    :confirmed => outcome.stake.venue.prize
+    :inconclusive => 0
+    :refuted => -outcome.stake.venue.cost
+  }
+}
+
 pub fn Results.credibility(self) -> Int {
+  claim result == 10 + @outcomes.sum(outcome => payout(outcome))
+
   starting_credibility + @outcomes.sum(outcome => outcome.gain())
 }
 
@@ -119,7 +143,9 @@ pub fn Results.credibility(self) -> Int {
 pub fn Hunt.results(self) -> Results? {
   claim (result is not none) == @is_unsealed
   claim if result is some(results) {
-    results.sealed == @sealed and results.outcomes.size == @stakes.size
+    results.sealed == @sealed
+      and identical(results.nature, @nature)
+      and results.outcomes.size == @stakes.size
   }
 
   // Each claim is scored on the sealed collisions in the bracket that was locked.
@@ -158,4 +184,25 @@ pub proof fn only_sealed_batch_is_scored(a: Hunt, b: Hunt) {
   claim if a.results() is some(first) and b.results() is some(second) {
     identical(first.outcomes, second.outcomes)
   }
+}
+
+// Until it's unsealed, a hunt's answers come from its open batch and its claims alone.
+pub proof fn secrets_stay_hidden(a: Hunt, b: Hunt, bracket: Bracket) {
+  require a.open == b.open and a.stakes == b.stakes and not a.is_unsealed and not b.is_unsealed
+
+  claim a.open_sigma(bracket) == b.open_sigma(bracket)
+  claim a.find_overlap(bracket) == b.find_overlap(bracket)
+}
+
+// What's inside one claim can't make a bump elsewhere look better or worse.
+pub proof fn open_sigma_ignores_claims(a: Hunt, b: Hunt, bracket: Bracket) {
+  require a.stakes == b.stakes and a.open.count_in(bracket) == b.open.count_in(bracket)
+  require every channel in 0..spectrum.channel_count {
+    a.open.counts[channel] == b.open.counts[channel]
+      or any stake in a.stakes { stake.bracket.start <= channel < stake.bracket.end }
+  }
+
+  claim a.open_sigma(bracket) == b.open_sigma(bracket)
+
+  background.sigma_ignores_other_brackets(a.open, b.open, bracket, a.brackets())
 }
