@@ -29,6 +29,9 @@ pub data App {
 pub fn App.new(seed: Seed) -> App { App { hunt: Hunt.new(seed), lens: Lens.new() } }
 
 pub fn App.stake(edit self, venue: Venue) {
+  // What's claimed is the range on the screen.
+  claim before Hunt.stake(_, stake) { stake == Stake { bracket: (old @lens).bracket(), venue } }
+
   @hunt.stake(Stake { bracket: @lens.bracket(), venue }) catch refusal { @explain(refusal) }
 }
 
@@ -66,6 +69,13 @@ pub fn App.visit_next(edit self) {
 }
 
 pub fn App.unseal(edit self) {
+  claim @hunt.is_unsealed and @hunt.stakes == (old @hunt).stakes
+
+  // The noise has this hunt's own background.
+  claim @trials is some(trials)
+    and @hunt.results() is some(results)
+    and identical(trials.quiet.background, results.nature.background)
+
   @hunt.unseal()
   @trials = Trials.new(@results().nature, @hunt.seed)
   @test_stake(0)

@@ -7,11 +7,14 @@ import ./spectrum { Batch, Bracket, channel_count, widest_bracket }
 pub const trial_count = 1000
 
 // `best_bumps` has the significance of the best bump in each batch of noise so far.
-pub type Trials { quiet: Nature, rng: Rng, pub readonly best_bumps: List<Tenths> = [] }
+pub type Trials { pub readonly quiet: Nature, rng: Rng, pub readonly best_bumps: List<Tenths> = [] }
   // The noise has no particles in it.
   claim @quiet.particles.is_empty()
+  claim every method { identical(@quiet, old @quiet) }
 
 pub fn Trials.new(nature: Nature, seed: u32) -> Trials {
+  claim identical(result.quiet.background, nature.background) and result.best_bumps.is_empty()
+
   // The hunt's own batches come from stream 0.
   Trials { quiet: Nature { ..nature, particles: [] }, rng: random.stream(seed, 1) }
 }
@@ -19,6 +22,13 @@ pub fn Trials.new(nature: Nature, seed: u32) -> Trials {
 pub fn Trials.is_finished(self) -> Bool { @best_bumps.size >= trial_count }
 
 pub fn Trials.run_one(edit self) {
+  // Each trial adds one bump, from a batch of noise, and measures it as the player's are measured.
+  claim any Nature.collide(source, _) returned drawn {
+    identical(source, @quiet) and any background.measure(measured, _, _) returned bump {
+      measured == drawn and @best_bumps == old @best_bumps + [bump.sigma]
+    }
+  }
+
   batch = @quiet.collide(edit @rng)
   @best_bumps.push(background.measure(batch, best_bracket(batch), []).sigma)
 }
