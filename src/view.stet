@@ -9,6 +9,7 @@ import ./chart
 import ./figures { letter, rounded, sigmas, signed }
 import ./hunt { Hunt, Outcome, Results }
 import ./lens { Lens }
+import ./nature
 import ./noise { Trials }
 import ./noise_chart
 import ./palette { accent, exciting, faint, plain, run, staked, strong, warning }
@@ -25,6 +26,19 @@ const page_bins = 32
 const tempting: background.Tenths = 30
 
 pub fn show(edit app: App) {
+  // Nothing reads the secrets without locking the player's claims, even from a copy of her hunt.
+  claim App.start_next_hunt called or app.hunt.is_unsealed or Hunt.results never returned some(_)
+
+  // The secrets follow from the hunt's number, but nothing works them out again.
+  claim never uses nature.Nature.invent except [App.start_next_hunt]
+  claim before App.start_next_hunt(_) { (old app).screen == :debriefing }
+
+  // Until the next hunt, no key changes the data, or a claim once it's locked.
+  claim App.start_next_hunt called or hunt.have_same_data(app.hunt, (old app).hunt)
+  claim App.start_next_hunt called
+    or not (old app).hunt.is_unsealed
+    or (app.hunt.is_unsealed and app.hunt.stakes == (old app).hunt.stakes)
+
   ui.intercept_keys(_ => {
     app.notice.clear()
     false
