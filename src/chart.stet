@@ -77,6 +77,11 @@ fn Band.bottom(self) -> Int { @top + @rows - 1 }
 
 // `peaks` are the real particles to point out.
 pub fn draw(edit frame: Frame, batch: Batch, lens: Lens, staked: [Bracket], peaks: [Bracket]) {
+  // The background that's drawn leaves out the bracket and every claim.
+  claim before Background.fit(fitted, left_out) {
+    fitted == batch and left_out.has(lens.bracket()) and every each in staked { left_out.has(each) }
+  }
+
   // Layout can offer a frame that's too small for any plot.
   if frame.columns <= gutter or frame.rows < 11 { return }
 

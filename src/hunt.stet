@@ -39,6 +39,8 @@ pub spec fn have_same_data(a: Hunt, b: Hunt) -> Bool {
   a.seed == b.seed and a.open == b.open and a.sealed == b.sealed and identical(a.nature, b.nature)
 }
 
+pub spec fn Hunt.sealed_batch(self) -> Batch { @sealed }
+
 spec fn are_apart(a: Bracket, b: Bracket) -> Bool { a.end <= b.start or b.end <= a.start }
 
 pub fn Hunt.new(seed: Seed) -> Hunt {

@@ -55,6 +55,13 @@ pub fn show(edit app: App) {
 }
 
 fn current_screen(edit app: App) {
+  // A plot shows the batch that its header names, and whose events the header counts.
+  claim before plot(_, plotted) {
+    last header(_, name, counted, _) returned _
+      and counted == plotted
+      and is_batch_named((old app).hunt, plotted, name)
+  }
+
   match app.screen {
     :briefing => briefing_screen(edit app)
     :search => search_screen(edit app)
@@ -67,6 +74,11 @@ fn current_screen(edit app: App) {
     :debriefing => debriefing_screen(edit app)
     :review(shows_sealed) => review_screen(edit app, shows_sealed)
   }
+}
+
+spec fn is_batch_named(hunt: Hunt, batch: Batch, name: Str) -> Bool {
+  if name == "open" { return batch == hunt.open }
+  name == "sealed" and batch == hunt.sealed_batch()
 }
 
 fn search_screen(edit app: App) {
@@ -158,6 +170,14 @@ fn credibility_meter(unspent: Int) -> List<Run> {
 
 // Shows the chart, and under it the numbers for the bracket.
 fn plot(app: App, batch: Batch) {
+  // The chart and the readout are of this batch, and both are told to leave out every claim.
+  claim before chart.draw(_, drawn, lens, claimed, _) {
+    drawn == batch and lens == app.lens and claimed == app.hunt.brackets()
+  }
+
+  claim background.measure(batch, app.lens.bracket(), app.hunt.brackets()) called
+  claim before background.measure(_, _, others) { others == app.hunt.brackets() }
+
   ui.canvas(
     (edit frame) => chart.draw(
       edit frame,
