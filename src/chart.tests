@@ -51,3 +51,73 @@ test "the background that's drawn leaves out a claim, wherever the bracket is" {
   bars = bars_in(window, spiked, Lens.new().bracket(), [Bracket { start: 3000, end: 3001 }])
   expect bars.all(bar => rounded(bar.expected) == 6400)
 }
+
+// Returns the columns of the plots in which this row has one of these characters.
+fn columns_with(frame: Frame, row: Int, chars: Str, style: Style? = none) -> List<Int> {
+  var columns = List<Int>(), column = -gutter
+  for run in frame.runs()[row] {
+    for char in run.text.chars {
+      if column >= 0 and chars.contains("{char}") and (style is none or style == run.style) {
+        columns.push(column)
+      }
+
+      column += 1
+    }
+  }
+
+  columns
+}
+
+test "at any bin width and size, a spike is drawn above its own mass, with its claim and its star" (
+  lens: Lens,
+  extra_columns: u8,
+  place: u16,
+) {
+  // The plain layout: bins share the columns equally, and the bracket is in the middle if it can
+  // be.
+  (width, bracket) = (lens.bin_width, lens.bracket())
+  columns = 72 + Int(extra_columns)
+  shown = min(columns, 4096 / width)
+  first = (bracket.middle() / width - shown / 2).clamp(0, 4096 / width - shown)
+  bins = List.filled_by(shown * (columns / shown), column => first + column / (columns / shown))
+  every_column = List.filled_by(bins.size, column => column)
+
+  // Claim A has a spike too, and is in the half of the spectrum that B isn't.
+  channel = first * width + place % (shown * width)
+  other = (channel + 2048) % 4096
+  claims = [other, channel].map(start => Bracket { start, end: start + 1 })
+  peak = Bracket { start: max(channel - 3, 0), end: min(channel + 4, 4096) }
+  var batch = Batch { counts: List.filled(4096, spectrum.Count(100)) }
+  batch.counts[channel] = 50_000
+  batch.counts[other] = 40_000
+
+  var frame = Frame.new((gutter + columns, 18))
+  draw(edit frame, batch, lens, claims, [peak])
+  lines = frame.text().lines()
+  expect lines[1].trim().starts_with("{(50_000 + 100 * (width - 1)).with_commas()}┤")
+
+  spiked = every_column.filter(column => [channel / width, other / width].has(bins[column]))
+  bracketed = every_column.filter(column => bracket.start <= bins[column] * width < bracket.end)
+  expect columns_with(frame, 8, "▲") == spiked
+  expect columns_with(frame, 12, "·") == bracketed.filter(column => not spiked.has(column))
+
+  // Every other bin is level with the background, which neither spike has lifted.
+  expect columns_with(frame, 12, "▁▂▃▄▅▆▇█") == spiked and lines[13].trim() == "│"
+
+  expect columns_with(frame, 16, "B").map(column => bins[column]) == [channel / width]
+  letters = columns_with(frame, 16, "AB")
+  expect columns_with(frame, 16, "┻┗┛━", accent)
+    == bracketed.filter(column => not letters.has(column))
+  expect columns_with(frame, 16, "┻┗┛━", palette.staked)
+    == spiked.filter(column => not letters.has(column) and not bracketed.has(column))
+  expect columns_with(frame, 17, "★").map(column => bins[column])
+    == bins.filter(bin => bin == peak.middle() / width).first_items(1)
+
+  // With no star over them, each mass on the axis starts under the bin that holds it.
+  var plain = Frame.new((gutter + columns, 18))
+  draw(edit plain, batch, lens, [], [])
+  digits = columns_with(plain, 17, "0123456789")
+  labeled = digits.filter(column => not digits.has(column - 1)).map(column => bins[column])
+  masses = plain.text().lines()[17].words().filter_map(word => word.to_int())
+  expect masses.size >= 2 and labeled == masses.map(mass => (mass - 200) / width)
+}

@@ -69,3 +69,11 @@ test "each claim has its place under the bars, even in a tie or off the scale" {
     "  ≤2.5σ     3.0σ      3.5σ      4.0σ      4.5σ      5.0σ      5.5σ      ≥6.0σ",
   ]
 }
+
+test "the bars that tie with the best claim or beat it are lit" {
+  var frame = Frame.new((80, 3))
+  draw(edit frame, [39, 40, 40, 41, 41, 41, 41, 50, 50, 50, 50], [30, 40])
+  bars = frame.runs()[0].filter(run => not run.text.is_blank())
+  expect bars.map(run => (run.text, run.style.color))
+    == [("▂▂", palette.gray), ("▄▄██", palette.orange), ("██", palette.orange)]
+}
