@@ -28,6 +28,26 @@ test "a bump on a flat background is measured against that background" {
   expect measured.sigma == 28
 }
 
+// A separate program worked these out, by Gaussian elimination and with the masses scaled another
+// way. The large bumps show a slip in the estimate's own error, which small ones round away.
+test "measurements on a falling curve agree with a separate calculation" {
+  (start, size, extra, expected, sigma) = each(
+    (0, 128, 200, "121466.27", 663),
+    (0, 128, -200, "121466.27", -565),
+    (1500, 17, 30, "9775.45", 46),
+    (2990, 10, 5, "3992.41", 13),
+    (3968, 128, 150, "43801.93", 719),
+    (4095, 1, -300, "337.95", -219),
+  )
+  counts = List.filled_by(channel_count, channel => {
+    bump = if start <= channel < start + size { extra } else { 0 }
+    Count(2_000_000 / (channel + 2000) + channel % 7 + bump)
+  })
+
+  measured = measure(Batch { counts }, bracket_at(start, size), [bracket_at(3000, 50)])
+  expect measured.expected.to_fixed(2) == expected and measured.sigma == sigma
+}
+
 test "the estimate is within half a percent of the true background" {
   (quiet, batch) = noise(each(1, 2, 3))
   start = each(0, 1000, 2500)
