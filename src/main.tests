@@ -19,6 +19,15 @@ test "q quits, and the terminal is put back" {
   expect Stdout.out.contains("1,000,000")
 }
 
+test "it plays the hunt whose number is given" {
+  run_as_written()
+  number = each("0", "4294967295")
+  Env.arguments = [number]
+  Stdin.after(1s, "\r")
+  Stdin.after(2s, "q")
+  expect main() == 0 and Stdout.out.contains(" Hunt {number}")
+}
+
 test "Ctrl-C isn't a success" {
   run_as_written()
   Stdin.after(1s, "\x03")

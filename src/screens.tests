@@ -342,6 +342,33 @@ test "every screen agrees with the model when the claims hold huge bumps" {
   expect credibility == 10 + 4 + 4 - 2 + 4 + 0
 }
 
+test "the screens agree with the model when a claim is withdrawn from among others" {
+  var model = Model.new(Game.new(4))
+  particle = Bracket { start: 3732, end: 3756 }
+  for step in [
+    Step.stake(:small),
+    :steer(:to_start),
+    :stake(:medium),
+    :aim(particle),
+    :stake(:medium),
+  ] {
+    model.search(step)
+  }
+
+  model.search(:steer(:to_start))
+  model.search(:withdraw)
+  expect model.claims.size == 2 and model.claims[1].bracket == particle
+  expect model.finish([]) == 10 - 2 + 6
+}
+
+test "the readout lights up at exactly 3 sigma" {
+  var model = Model.new(Game.new(4))
+  sigma = each(29, 30)
+  brackets = List.filled_by(100, size => Bracket { start: 3732, end: 3733 + size })
+  target = brackets.first_where(bracket => model.measure(:open, bracket).sigma == sigma)
+  model.search(:aim(target else panic("the particle's bump fades as the bracket grows")))
+}
+
 test "the next hunt has its own batches, particles and noise" {
   var first = Model.new(Game.new(each(3, 9, 4_294_967_295)))
   first.search(:steer(:jump_right))

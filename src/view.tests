@@ -65,6 +65,29 @@ test "unsealing asks first, and no other key gets through" {
   expect game.app.screen == :search
 }
 
+test "Escape backs out of unsealing too" {
+  var game = game_with_two_claims()
+  before = game.press("")
+  _ = game.press("u")
+  expect game.press("\x1b") == before and not game.app.hunt.is_unsealed
+}
+
+test "q quits from every screen" {
+  var game = game_with_two_claims()
+  _ = game.press(each("", "?", "u", "uy", "uy\r", "uy\r\r\r\r", "uy\r\r\r\rv"))
+  expect not game.session.has_quit()
+  _ = game.press("q")
+  expect game.session.has_quit()
+}
+
+test "the menu dims just the venues that cost more than is left" {
+  var game = Game.new(7)
+  (keys, lit) = each(("2", "123"), ("3", "12"), ("2L2", "1"), ("3L2", ""))
+  _ = game.press(up.repeat(3) + keys)
+  menu = game.frame().runs()[21]
+  expect menu.filter(run => run.style == strong).map(run => run.text.trim()).join("") == lit
+}
+
 test "the claims are tested in turn, and the score gives away no verdict early" {
   var game = game_with_two_claims()
   var screen = game.press("uy")
@@ -79,7 +102,7 @@ test "the claims are tested in turn, and the score gives away no verdict early" 
   expect screen.contains("REFUTED. You lose 2") and screen.contains("credibility 15")
 
   screen = game.press("\r")
-  expect screen.contains("credibility 10 → 15")
+  expect screen.contains("credibility 10 → 15  People come to your talks.")
   expect screen.contains("CONFIRMED    +7   particle")
     and screen.contains("REFUTED      -2   chance")
   expect screen.contains("Real particle at 3943 GeV") and screen.contains("your claim A")
