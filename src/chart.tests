@@ -73,10 +73,21 @@ test "at any bin width and size, a spike is drawn above its own mass, with its c
   extra_columns: u8,
   place: u16,
 ) {
+  expect_spike_in_place(lens, 72 + Int(extra_columns), place)
+}
+
+// Generated sizes seldom leave room for the whole spectrum twice over.
+test "a spike is in its place when each bin takes several columns" {
+  var lens = Lens.new()
+  (halvings, columns) = each((0, 128), (0, 200), (1, 256), (2, 800))
+  for _ in 0..halvings { lens.halve_bins() }
+  expect_spike_in_place(lens, columns, each(0, 544, 1234, 4095))
+}
+
+fn expect_spike_in_place(lens: Lens, columns: Int, place: Int) {
   // The plain layout: bins share the columns equally, and the bracket is in the middle if it can
   // be.
   (width, bracket) = (lens.bin_width, lens.bracket())
-  columns = 72 + Int(extra_columns)
   shown = min(columns, 4096 / width)
   first = (bracket.middle() / width - shown / 2).clamp(0, 4096 / width - shown)
   bins = List.filled_by(shown * (columns / shown), column => first + column / (columns / shown))
