@@ -93,4 +93,10 @@ pub fn App.test_stake(edit self, index: Size) {
   }
 }
 
-pub fn App.start_next_hunt(edit self) { self = App.new(@hunt.seed +% 1) }
+pub fn App.start_next_hunt(edit self) {
+  // The claims on `view.show` make an exception for this, so it has to keep the secrets itself.
+  claim Hunt.results never called
+  claim not @hunt.is_unsealed and @hunt.stakes.is_empty() and @trials is none
+
+  self = App.new(@hunt.seed +% 1)
+}
