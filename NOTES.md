@@ -18,7 +18,7 @@
 - A bracket is a whole number of bins, and at most 128 GeV wide. It includes its lower mass but not its upper one. Changing the bin width keeps its size in bins, and never moves a claim.
 - Claims may touch but not overlap. One can be withdrawn for a full refund until unsealing, and the later ones then move up a letter.
 - The player may unseal with no claims, or with credibility unspent, which she keeps. Nothing is carried to the next hunt or saved.
-- Each batch's background is fitted to that batch alone. It leaves out every claim and the current bracket, so a claim's open significance can shift a little when another is added.
+- Each batch's background is fitted to that batch alone. It leaves out every claim and the current bracket, so a claim's open significance can shift a little when another is added. A batch of noise has no claims, so its fit leaves out only its own best bracket.
 - A significance is rounded down to a tenth, and the verdict uses the number that's shown. Noise that ties with a claim counts as having done as well.
 - A verdict doesn't depend on the truth, so chance can be confirmed and a real particle refuted. The debriefing calls a claim a particle if it overlaps the particle's peak, which reaches 1.4 standard deviations to each side.
 - A hunt has no particle one time in eight, and three just as often. Each averages 3.8σ to 5.4σ in a batch.

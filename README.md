@@ -23,17 +23,35 @@ It needs a terminal of at least 80 columns by 24 rows.
 You start with 10 credibility. A claim wins its prize if the sealed batch shows 3σ or more in its bracket, and loses its stake below 2σ.
 
 ## What's proved
-- Each batch has exactly a million collisions, and staking, withdrawing and unsealing change neither batch nor the particles.
+**The data**
+- Each batch has exactly a million collisions. No key changes either batch or the particles, apart from `n` in the debriefing, which starts a new hunt that's sealed and has no claims.
 - At every bin width, each bin holds just its own collisions, and the total is the same.
-- A hunt gives no results until it's unsealed, and after that no claim can be added or withdrawn. Its results are the only way to the sealed batch and the particles, which are private to src/hunt.stet.
+- The particles in a hunt's results are the ones that both batches were drawn from.
+
+**The seal**
+- No screen reads the sealed batch or the particles unless your claims are locked by the time it's shown, even from a copy of the hunt. Nor does any screen invent the particles again from the hunt's number.
+- Until then, a bracket's significance depends only on the open batch and your claims.
+- Once the claims are locked, no key adds, moves or withdraws one.
+
+**The score**
+- A claim is for the range of the bracket at the time. It's accepted exactly when it's made before unsealing, is affordable and overlaps no other. You can't stake more than 10 in all, or lose more than you staked.
 - A claim is scored on the sealed collisions in the bracket that was locked. The open batch and the real particles have no part in the score.
-- Nothing inside a bracket can change the background that it's measured against, and nothing inside any claim can change the background that a claim is scored against.
-- A claim is accepted exactly when it's made before unsealing, is affordable and overlaps no other. You can't stake more than 10 in all, or lose more than you staked.
-- The noise in the debriefing is drawn from a spectrum with no particles.
+- Your final credibility is 10, plus the prize of each claim with 3σ or more, less the stake of each with under 2σ.
+
+**The background**
+- Nothing inside a bracket can change the background that it's measured against, and nothing inside one claim can change another's significance, in either batch.
+- The chart and the readout under it are given the batch that the header names, and fit their backgrounds without the bracket or any claim.
+
+**The noise**
+- The noise is drawn from the hunt's own background, with no particles. Each batch of it adds one bump, measured in that batch by the function that measures yours.
+
+The proofs stop at the values that are handed to the drawing code. They say nothing about the arithmetic of the fit, or about a call that panics.
 
 ## What's only tested
-- The statistics: that the batches are independent, that the estimate is close to the true background, and that a σ means what it should.
-- That the noise has the hunt's own background, and that the search of each noise batch finds its best bracket. That search ranks brackets by an approximation, and then measures the winner as yours are measured.
-- The screens and keys, including that they show the right batch and that the plotted background leaves out the brackets.
+- That the screens before unsealing give nothing away. Three hunts that share only their open batch get the same keys, and have to match in every cell and color, apart from the hunt's number (src/secrecy.tests).
+- What the screens show. Whole hunts are played beside a plain model, which checks which batch each screen has, the readout, the claims, the verdicts, and the debriefing's numbers, particles and noise (src/screens.tests). The drawing of the charts and the keys have tests of their own.
+- The statistics: that the batches are independent, that the estimate is close to the true background, that a σ means what it should, and how common and strong the particles are.
+- That there are 1,000 batches of noise, and that the search of each finds its best bracket. That search ranks brackets by an approximation, from a fit of the whole batch, and then measures the winner as yours are measured.
 
-Indexes and arithmetic that aren't proved safe are checked at run time.
+## What's checked at run time
+Indexes and arithmetic that aren't proved safe, that each estimate is a finite number, and that the screens which follow unsealing have an unsealed hunt.
