@@ -24,7 +24,7 @@ You start with 10 credibility. A claim wins its prize if the sealed batch shows 
 
 ## What's proved
 **The data**
-- Each batch has exactly a million collisions. No key changes either batch or the particles, apart from `n` in the debriefing, which starts a new hunt that's sealed and has no claims.
+- Each batch has exactly a million collisions. No key changes either batch or the particles, until you go on from the debriefing to a new hunt, which is sealed and has no claims.
 - At every bin width, each bin holds just its own collisions, and the total is the same.
 - The particles in a hunt's results are the ones that both batches were drawn from.
 

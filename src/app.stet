@@ -29,7 +29,8 @@ pub data App {
 pub fn App.new(seed: Seed) -> App { App { hunt: Hunt.new(seed), lens: Lens.new() } }
 
 pub fn App.stake(edit self, venue: Venue) {
-  // What's claimed is the range on the screen.
+  // What's claimed is the range on the screen, and only the hunt's rules can refuse it.
+  claim Hunt.stake called
   claim before Hunt.stake(_, stake) { stake == Stake { bracket: (old @lens).bracket(), venue } }
 
   @hunt.stake(Stake { bracket: @lens.bracket(), venue }) catch refusal { @explain(refusal) }

@@ -33,6 +33,10 @@ pub fn show(edit app: App) {
   claim never uses nature.Nature.invent except [App.start_next_hunt]
   claim before App.start_next_hunt(_) { (old app).screen == :debriefing }
 
+  // Claims and noise come only from the functions that are proved to make the right ones.
+  claim never uses Hunt.stake except [App.stake]
+  claim never uses Trials.new except [App.unseal]
+
   // Until the next hunt, no key changes the data, or a claim once it's locked.
   claim App.start_next_hunt called or hunt.have_same_data(app.hunt, (old app).hunt)
   claim App.start_next_hunt called
