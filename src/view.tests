@@ -152,6 +152,18 @@ test "the review shows either batch, and Tab goes on from the claims to the part
   expect game.press("v").contains("credibility 10 → 15")
 }
 
+test "a particle's star doesn't turn a mass on the axis into another number" {
+  // Their particles are at 1320, 3082 and 3943 GeV.
+  (seed, masses) = each(
+    (35, "1290 1300 1310 ★ 1330 1340 1350"),
+    (2, "3050 3060 3070 ★ 3090 3100 3110"),
+    (4, "3910 3920 3930 ★ 3950 3960 3970"),
+  )
+  var game = Game.new(u32(seed))
+  screen = game.press("uyv\t")
+  expect screen.lines()[20].words().list().join(" ") == "GeV {masses}"
+}
+
 test "the rules fit on the smallest screen, and reading them changes nothing" {
   var game = game_with_two_claims()
   before = game.press("")
