@@ -132,3 +132,51 @@ fn expect_spike_in_place(lens: Lens, columns: Int, place: Int) {
   masses = plain.text().lines()[17].words().filter_map(word => word.to_int())
   expect masses.size >= 2 and labeled == masses.map(mass => (mass - 200) / width)
 }
+
+// A run of digits, and the cell where it starts.
+data Number { row: Int, column: Int, digits: Text }
+
+fn numbers_in(frame: Frame) -> List<Number> {
+  var numbers = List<Number>()
+  for row, line in frame.text().lines() {
+    var digits = ""
+    for column, char in "{line} ".char_list() {
+      if char.is_digit() {
+        digits.push_char(char)
+      } else if not digits.is_empty() {
+        numbers.push(Number { row, column: column - digits.size, digits })
+        digits = ""
+      }
+    }
+  }
+
+  numbers
+}
+
+fn Number.is_under_mark(self, frame: Frame) -> Bool {
+  columns_with(frame, @row, "★ABCDE").any(column => 0 <= gutter + column - @column < @digits.size)
+}
+
+type Places = List<u16> where it.size <= 5
+
+test "claims and stars leave each number whole, and hide only those that they land on" (
+  lens: Lens,
+  extra_columns: u8,
+  claimed: Places,
+  starred: Places,
+) {
+  batch = Batch { counts: List.filled(4096, spectrum.Count(100)) }
+  var plain = Frame.new((80 + Int(extra_columns), 18)), marked = copy plain
+  window = Window.around(lens, plain.columns - gutter)
+  draw(edit plain, batch, lens, [], [])
+  draw(edit marked, batch, lens, in_view(window, claimed), in_view(window, starred))
+  expect numbers_in(marked) == numbers_in(plain).filter(number => not number.is_under_mark(marked))
+}
+
+// Returns a bracket of one channel for each place.
+fn in_view(window: Window, places: [u16]) -> List<Bracket> {
+  places.map(place => {
+    start = window.start() + place % (window.end() - window.start())
+    Bracket { start, end: start + 1 }
+  })
+}
