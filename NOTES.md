@@ -22,4 +22,5 @@
 - A significance is rounded down to a tenth, and the verdict uses the number that's shown. Noise that ties with a claim counts as having done as well.
 - A verdict doesn't depend on the truth, so chance can be confirmed and a real particle refuted. The debriefing calls a claim a particle if it overlaps the particle's peak, which reaches 1.4 standard deviations to each side.
 - A hunt has no particle one time in eight, and three just as often. Each averages 3.8σ to 5.4σ in a batch.
+- A particle's ★ takes the place of any mass on the axis that it lands on.
 - `n` goes to the hunt with the next number.

@@ -4,7 +4,7 @@ import ./background { Background }
 import ./figures { letter, rounded }
 import ./lens { Lens }
 import ./palette { accent, faint }
-import ./spectrum { Batch, BinWidth, Bracket, channel_count, lowest_mass }
+import ./spectrum { Batch, BinWidth, Bracket, Channel, channel_count, lowest_mass }
 
 // The columns to the left of the plots, for their scales.
 const gutter = 8
@@ -30,6 +30,8 @@ fn Window.around(lens: Lens, columns: Int) -> Window {
 fn Window.start(self) -> Int { @first_bin * @bin_width }
 
 fn Window.end(self) -> Int { (@first_bin + @bin_count) * @bin_width }
+
+fn Window.holds(self, channel: Int) -> Bool { @start() <= channel < @end() }
 
 fn Window.columns(self) -> Int { @bin_count * @bin_columns }
 
@@ -94,7 +96,8 @@ pub fn draw(edit frame: Frame, batch: Batch, lens: Lens, staked: [Bracket], peak
   draw_excess(edit frame, Band { top: counts.bottom() + 1, rows: plot_rows - counts.rows }, bars)
 
   axis_row = frame.rows - 2
-  draw_axis(edit frame, axis_row, window)
+  stars = peaks.map(peak => peak.middle())
+  draw_axis(edit frame, axis_row, window, stars)
   for bracket in staked {
     draw_bracket(edit frame, axis_row, window, bracket, palette.staked)
   }
@@ -104,8 +107,8 @@ pub fn draw(edit frame: Frame, batch: Batch, lens: Lens, staked: [Bracket], peak
     draw_marker(edit frame, axis_row, window, bracket.middle(), letter(index), palette.staked)
   }
 
-  for peak in peaks {
-    draw_marker(edit frame, axis_row + 1, window, peak.middle(), "★", palette.success)
+  for star in stars {
+    draw_marker(edit frame, axis_row + 1, window, star, "★", palette.success)
   }
 }
 
@@ -119,9 +122,7 @@ fn draw_marker(
   style: Style,
 ) {
   frame.put(gutter + channel * window.columns() / channel_count, 0, label, style)
-  if window.start() <= channel < window.end() {
-    frame.put(window.column_of(channel), row, label, style)
-  }
+  if window.holds(channel) { frame.put(window.column_of(channel), row, label, style) }
 }
 
 // The top row stands for the whole spectrum, and shows which part of it is in the window.
@@ -215,8 +216,9 @@ fn put_scale(edit frame: Frame, row: Int, label: Str, edge: Str) {
   frame.put(gutter - 1, row, edge, faint)
 }
 
-// Draws a line with ticks on this row, and their masses on the next.
-fn draw_axis(edit frame: Frame, row: Int, window: Window) {
+// Draws a line with ticks on this row, and their masses on the next. Part of a mass would read as
+// another, so one is left out if the frame's edge or one of the `stars` would cut into it.
+fn draw_axis(edit frame: Frame, row: Int, window: Window, stars: [Channel]) {
   put_scale(edit frame, row, "", "└")
   put_scale(edit frame, row + 1, "GeV", " ")
   frame.put(gutter, row, "─".repeat(window.columns()), faint)
@@ -225,7 +227,11 @@ fn draw_axis(edit frame: Frame, row: Int, window: Window) {
   for mass in (lowest_mass + window.start()).round_up(step)..lowest_mass + window.end() by step {
     column = window.column_of(mass - lowest_mass)
     frame.put(column, row, "┬", faint)
-    if column + "{mass}".size <= frame.columns { frame.put(column, row + 1, "{mass}", faint) }
+
+    label = "{mass}"
+    end = column + label.size
+    is_starred = stars.any(star => window.holds(star) and column <= window.column_of(star) < end)
+    if end <= frame.columns and not is_starred { frame.put(column, row + 1, label, faint) }
   }
 }
 
