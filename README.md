@@ -26,10 +26,10 @@ You start with 10 credibility. A claim wins its prize if the sealed batch shows 
 **The data**
 - Each batch has exactly a million collisions. No key changes either batch or the particles, until you go on from the debriefing to a new hunt, which is sealed and has no claims.
 - At every bin width, each bin holds just its own collisions, and the total is the same.
-- The particles in a hunt's results are the ones that both batches were drawn from.
+- The particles in a hunt's results are the ones that were given to the code that drew both batches. That their collisions then show up is only tested.
 
 **The seal**
-- No screen reads the sealed batch or the particles unless your claims are locked by the time it's shown, even from a copy of the hunt. Nor does any screen invent the particles again from the hunt's number.
+- No screen gets the hunt's results, which hold the sealed batch and the particles, unless your claims are locked by the time it's shown. Nor does any screen invent the particles again from the hunt's number. That there's no other way to them, and that unsealing waits for your yes, are only tested.
 - Until then, a bracket's significance depends only on the open batch and your claims.
 - Once the claims are locked, no key adds, moves or withdraws one.
 
@@ -51,7 +51,7 @@ The proofs stop at the values that are handed to the drawing code. They say noth
 - That the screens before unsealing give nothing away. Three hunts that share only their open batch get the same keys, and have to match in every cell and color, apart from the hunt's number (src/secrecy.tests).
 - What the screens show. Whole hunts are played beside a plain model, which checks which batch each screen has, the readout, the claims, the verdicts, and the debriefing's numbers, particles and noise (src/screens.tests). The drawing of the charts and the keys have tests of their own.
 - The statistics: that the batches are independent, that the estimate is close to the true background, that a σ means what it should, and how common and strong the particles are.
-- That there are 1,000 batches of noise, and that the search of each finds its best bracket. That search ranks brackets by an approximation, from a fit of the whole batch, and then measures the winner as yours are measured.
+- That there are 1,000 batches of noise, and that the search of each finds its best bracket. That search ranks brackets by an approximation, from a fit of the whole batch, and then measures the winner as yours are measured. In 1,500 batches it fell short twice, by 0.1σ.
 
 ## What's checked at run time
 Indexes and arithmetic that aren't proved safe, that each estimate is a finite number, and that the screens which follow unsealing have an unsealed hunt.
