@@ -25,6 +25,25 @@ test "a hunt's number fixes both of its batches" (seed: Seed) {
   expect first.open == second.open and first.sealed == second.sealed
 }
 
+// Moving any one collision changes this.
+fn fingerprint(batch: Batch) -> Int {
+  List.filled_by(4096, channel => channel * channel * batch.counts[channel]).sum()
+}
+
+test "a hunt has the same data in every version of the game" {
+  for (seed, open, sealed, masses) in [
+    (0, 1932945362955, 1928451998686, ""),
+    (4, 2246544276504, 2248789903043, "3943"),
+    (7, 1725210180542, 1719385610370, "588 4006"),
+    (183, 1983360941537, 1989770354705, "1126 2984 3889"),
+    (4_294_967_295, 1972302588371, 1961812524964, "442 4199"),
+  ] {
+    hunt = Hunt.new(Seed(seed))
+    expect fingerprint(hunt.open) == open and fingerprint(hunt.sealed) == sealed
+    expect hunt.nature.particles.map(particle => "{200 + particle.center}").join(" ") == masses
+  }
+}
+
 test "the sealed batch's noise has nothing to do with the open batch's" {
   hunt = Hunt.new(each(1, 2, 3))
   products = List.filled_by(4096, channel => {
