@@ -1,14 +1,10 @@
 # Notes
 
 ## Open questions about the spec
-- Is "a million collisions" one half of the data, or both? The player is said to have a million before the second half is unsealed, so each batch has a million.
-- With several brackets, is "the bracketed range" one of them, or all? The estimate leaves out all of them, so that one bump can't raise the background under another. But then one claim can tip another's verdict: in hunt 188, 800–809 is confirmed at 3.0σ alone, and inconclusive at 2.9σ beside a claim on 200–328. Leaving out only a claim's own bracket would stop that, and would measure it exactly as the noise is.
-- Must noise make its bump in the same place as hers? No: she could have bracketed any range, so the noise may too.
-- Must the seal hold against a player who replays a hunt? No: its number is on the screen, so she can unseal it in another terminal first. The number of a random hunt could be hidden until the debriefing, if `n` chose at random too.
 - When has a claim found a particle? When it overlaps the peak at all. So in hunt 4, 3953–4081 is called a particle at -1.2σ, and in hunt 183, 3898–3906 is confirmed on a particle's tail but called chance. It could go by how many of the particle's collisions are in the bracket.
 
 ## Rules that must always hold
-1. Both batches are fixed before I play. Nothing that I do changes a collision.
+1. Both batches are fixed before I play. Nothing that I do changes a collision, and a hunt has the same data in every version of the game.
 2. Changing the bin width never loses or invents a collision.
 3. I can't see the sealed batch or the real particles until my claims are locked, and after that I can't change a claim.
 4. My claim is scored only on the sealed batch, in exactly the range that I locked.
@@ -17,10 +13,13 @@
 7. The debriefing is honest about luck: its noise has no particles in it, and is measured as my bumps were.
 
 ## Other rules
+- Each batch has a million collisions.
+- The hunt's number stays on the screen. The seal needn't hold against a player who replays that hunt.
 - A bracket is a whole number of bins, and at most 128 GeV wide. It includes its lower mass but not its upper one. Changing the bin width keeps its size in bins, and never moves a claim.
 - Claims may touch but not overlap. One can be withdrawn for a full refund until unsealing, and the later ones then move up a letter.
 - The player may unseal with no claims, or with credibility unspent, which she keeps. Nothing is carried to the next hunt or saved.
-- Each batch's background is fitted to that batch alone. It leaves out every claim and the current bracket, so a claim's significance can shift in either batch when another is added. That's usually a few tenths at most, but it can pass 3σ when wide claims fill the low end. A particle that isn't bracketed is fitted as background, which can lower a wide bracket near it by over 1σ. A batch of noise has no claims, so its fit leaves out only its own best bracket.
+- Each batch's background is fitted to that batch alone. It leaves out every claim and the current bracket, so a claim's significance can shift in either batch when another is added, and that can tip a close verdict. The shift is usually a few tenths at most, but it can pass 3σ when wide claims fill the low end. A particle that isn't bracketed is fitted as background, which can lower a wide bracket near it by over 1σ.
+- Noise may make its bump anywhere, since the player could have bracketed any range. Its fit leaves out only its own best bracket, and the search for that bracket is approximate.
 - A significance is rounded down to a tenth, and the verdict uses the number that's shown. Noise that ties with a claim counts as having done as well.
 - A verdict doesn't depend on the truth, so chance can be confirmed and a real particle refuted. The debriefing calls a claim a particle if it overlaps the particle's peak, which reaches 1.4 standard deviations to each side. The particle's own line names only the first such claim.
 - A hunt has no particle one time in eight, and three just as often. Each adds 3.8 to 5.4 times the scatter of the background under its peak, which the readout shows as up to 0.3σ less on average.

@@ -22,6 +22,8 @@ It needs a terminal of at least 80 columns by 24 rows.
 
 You start with 10 credibility. A claim wins its prize if the sealed batch shows 3σ or more in its bracket, and loses its stake below 2σ.
 
+The background is fitted without any of your claims. So adding a claim can shift another's σ, and tip a close verdict.
+
 ## What's proved
 **The data**
 - Each batch has exactly a million collisions. No key changes either batch or the particles, until you go on from the debriefing to a new hunt, which is sealed and has no claims.
