@@ -114,6 +114,75 @@ test "the debriefing names a particle that was missed, or says that there was no
   expect empty.press("uy").contains("There was no particle.")
 }
 
+// Brackets these masses and presses a key. Returns the screen.
+fn Game.press_on(edit self, low: Int, high: Int, key: Str) -> Text {
+  @app.lens.aim_at(spectrum.Bracket { start: low - 200, end: high - 200 })
+  @press(key)
+}
+
+// What a debriefing says: the final credibility, each claim's verdict and truth, and each
+// particle's mass and what became of it.
+data Summary { credibility: Int, claims: List<Text>, particles: List<Text> }
+
+// Unseals, and goes on through the verdicts.
+fn Game.debrief(edit self) -> Summary {
+  lines = @press("uy" + "\r\r".repeat(@app.hunt.stakes.size)).lines()
+  rows = lines.map(text => text.words().list())
+  Summary {
+    credibility: rows[0][6].to_int() else panic("the score follows the arrow"),
+    claims: rows[3..3 + @app.hunt.stakes.size].map(row => "{row[0]} {row[4]} {row[6]}"),
+    particles: rows.filter(row => row.has("★")).map(row => "{row[4]} {row[10..].join(" ")}"),
+  }
+}
+
+test "a claim that misses a particle's mass is its edge, if it holds a twentieth of it" {
+  // These hold 9% and 1% of the particle.
+  (low, truth, fate) =
+    each((3953, "edge", "you caught its edge"), (3960, "chance", "you missed it"))
+  var game = Game.new(4)
+  _ = game.press_on(low, low + 128, "1")
+  expect game.debrief()
+    == Summary { credibility: 8, claims: ["A REFUTED {truth}"], particles: ["3943 {fate}"] }
+}
+
+test "a claim that's confirmed on a particle's tail isn't called chance" {
+  var game = Game.new(183)
+  _ = game.press_on(3898, 3906, "1")
+  expect game.debrief() == Summary {
+    credibility: 14,
+    claims: ["A CONFIRMED edge"],
+    particles: ["1126 you missed it", "2984 you missed it", "3889 you caught its edge"],
+  }
+}
+
+test "a bracket holds a particle at its lower mass, but not at its upper one" {
+  var below = Game.new(4), above = Game.new(4)
+  _ = below.press_on(3932, 3943, "3")
+  expect below.debrief() == Summary {
+    credibility: 17,
+    claims: ["A CONFIRMED edge"],
+    particles: ["3943 you caught its edge"],
+  }
+
+  _ = above.press_on(3943, 3956, "2")
+  expect above.debrief() == Summary {
+    credibility: 16,
+    claims: ["A CONFIRMED particle"],
+    particles: ["3943 your claim A"],
+  }
+}
+
+test "a particle's line names the claim that holds its mass, whatever its letter" {
+  var game = Game.new(4)
+  _ = game.press_on(1000, 1016, "1")
+  _ = game.press_on(3932, 3956, "3")
+  expect game.debrief() == Summary {
+    credibility: 15,
+    claims: ["A REFUTED chance", "B CONFIRMED particle"],
+    particles: ["3943 your claim B"],
+  }
+}
+
 test "the next hunt starts afresh" {
   var game = game_with_two_claims()
   screen = game.press("uy\r\r\r\rn")
