@@ -216,6 +216,34 @@ fn peak_of(particle: Particle) -> Bracket {
 
 fn Model.peaks(self) -> List<Bracket> { @truth.particles.map(particle => peak_of(particle)) }
 
+fn holds_mass(bracket: Bracket, particle: Particle) -> Bool {
+  bracket.start <= particle.center < bracket.end
+}
+
+// Compares the part of the bell curve that's in the bracket with all of it.
+fn holds_a_twentieth(bracket: Bracket, particle: Particle) -> Bool {
+  bell = List.filled_by(4096, channel => {
+    (-(F64(channel - particle.center) / particle.spread).powi(2) / 2.0).exp()
+  })
+
+  20.0 * bell[bracket.start..bracket.end].sum() >= bell.sum()
+}
+
+fn Model.truth_word(self, bracket: Bracket) -> Str {
+  if @truth.particles.any(particle => holds_mass(bracket, particle)) { return "particle" }
+  if @truth.particles.any(particle => holds_a_twentieth(bracket, particle)) { return "edge" }
+  "chance"
+}
+
+fn Model.fate_words(self, particle: Particle) -> Text {
+  for index, each in @claims {
+    if holds_mass(each.bracket, particle) { return "your claim {letters[index]}" }
+  }
+
+  is_grazed = @claims.any(each => holds_a_twentieth(each.bracket, particle))
+  if is_grazed { "you caught its edge" } else { "you missed it" }
+}
+
 // Returns the best bump in each of the first batches of noise on this hunt's own background.
 fn Model.best_bumps(self, count: Size) -> List<Tenths> {
   quiet = Nature { background: @truth.background, particles: [] }
@@ -236,10 +264,9 @@ fn Model.outcome_lines(self, best_bumps: [Tenths]) -> List<Text> {
     open = @measure(:open, each.bracket).sigma
     sealed = @measure(:sealed, each.bracket).sigma
     score = score_for(each.bet, sealed)
-    is_real = @peaks().any(peak => share_a_channel(peak, each.bracket))
     cells = [
       "{letters[index]} {masses(each.bracket)} {sigmas(open)} {sigmas(sealed)}",
-      "{score.verdict} {signed(score.gain)} {if is_real { "particle" } else { "chance" }}",
+      "{score.verdict} {signed(score.gain)} {@truth_word(each.bracket)}",
       "{best_bumps.count(best => best >= open)} in {best_bumps.size}",
     ]
 
@@ -258,7 +285,7 @@ fn Model.particle_lines(self) -> List<Text> {
     peak = peak_of(particle)
     open = sigmas(@measure(:open, peak).sigma)
     sealed = sigmas(@measure(:sealed, peak).sigma)
-    fate = @claim_at(peak).map(index => "your claim {letters[index]}") else "you missed it"
+    fate = @fate_words(particle)
     "★ Real particle at {200 + particle.center} GeV ({open} open, {sealed} sealed): {fate}"
   })
 }
@@ -317,6 +344,44 @@ test "every screen agrees with a plain model" (
   var model = Model.new(Game.new(seed, (80 + extra.0 % 64, 24 + extra.1 % 16)))
   for step in steps { model.search(step) }
   _ = model.finish(moves)
+}
+
+// A bracket that has one end `offset` channels from a particle's mass. Brackets that are drawn from
+// the whole spectrum seldom come near one.
+data Shot { particle: u8, offset: Offset, size: Width, goes_up: Bool }
+
+type Offset = Int where -40 <= it <= 40
+type Width = Int where 1 <= it <= 128
+type Shots = List<Shot> where it.size <= 5
+
+fn Model.claim_beside_particle(edit self, shot: Shot) {
+  if @truth.particles.is_empty() { return }
+  at = @truth.particles[shot.particle % @truth.particles.size].center + shot.offset
+  (start, end) = if shot.goes_up { (at, at + shot.size) } else { (at - shot.size, at) }
+  @search(:aim(Bracket { start: max(start, 0), end: min(end, 4096) }))
+  @search(:stake(:small))
+}
+
+test "the debriefing agrees with the model about claims on and around the particles" (
+  seed: u32,
+  shots: Shots,
+) {
+  set_time_limit(120s)
+  var model = Model.new(Game.new(seed))
+  for shot in shots { model.claim_beside_particle(shot) }
+  model.read_debriefing(model.hear_verdicts())
+}
+
+// Hunt 183 has a wide particle, a narrow one and one in between.
+test "the debriefing agrees with the model at each step from a particle's mass to beyond its edge" {
+  set_time_limit(120s)
+  (offset, goes_up) = (each(-17..=17), each(false, true))
+  var model = Model.new(Game.new(183))
+  for particle in [u8(2), 0, 1] {
+    model.claim_beside_particle(Shot { particle, offset, size: 40, goes_up })
+  }
+
+  model.read_debriefing(model.hear_verdicts())
 }
 
 // In a real hunt, a claim barely moves the background, so a fit that took one in could pass. These
