@@ -1,7 +1,7 @@
 # Notes
 
 ## Open questions about the spec
-- When has a claim found a particle? When it overlaps the peak at all. So in hunt 4, 3953–4081 is called a particle at -1.2σ, and in hunt 183, 3898–3906 is confirmed on a particle's tail but called chance. It could go by how many of the particle's collisions are in the bracket.
+None.
 
 ## Rules that must always hold
 1. Both batches are fixed before I play. Nothing that I do changes a collision, and a hunt has the same data in every version of the game.
@@ -11,6 +11,7 @@
 5. The background estimate never looks at what's inside a bracket.
 6. I can never stake more credibility than I have, or lose more than I staked.
 7. The debriefing is honest about luck: its noise has no particles in it, and is measured as my bumps were.
+8. The debriefing calls my claim "particle" exactly when a real particle's mass is inside its bracket, and that particle's line then names it.
 
 ## Other rules
 - Each batch has a million collisions.
@@ -21,7 +22,9 @@
 - Each batch's background is fitted to that batch alone. It leaves out every claim and the current bracket, so a claim's significance can shift in either batch when another is added, and that can tip a close verdict. The shift is usually a few tenths at most, but it can pass 3σ when wide claims fill the low end. A particle that isn't bracketed is fitted as background, which can lower a wide bracket near it by over 1σ.
 - Noise may make its bump anywhere, since the player could have bracketed any range. Its fit leaves out only its own best bracket, and the search for that bracket is approximate.
 - A significance is rounded down to a tenth, and the verdict uses the number that's shown. Noise that ties with a claim counts as having done as well.
-- A verdict doesn't depend on the truth, so chance can be confirmed and a real particle refuted. The debriefing calls a claim a particle if it overlaps the particle's peak, which reaches 1.4 standard deviations to each side. The particle's own line names only the first such claim.
+- A verdict doesn't depend on the truth, so chance can be confirmed and a real particle refuted.
+- An edge is one claim's share of one particle. Smaller shares in two claims, or of two particles, don't add up to one.
+- The σs on a particle's line are for its peak, which reaches 1.4 standard deviations to each side.
 - A hunt has no particle one time in eight, and three just as often. Each adds 3.8 to 5.4 times the scatter of the background under its peak, which the readout shows as up to 0.3σ less on average.
 - A particle's ★ takes the place of any mass on the axis that it lands on.
 - `n` goes to the hunt with the next number.

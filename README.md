@@ -24,6 +24,13 @@ You start with 10 credibility. A claim wins its prize if the sealed batch shows 
 
 The background is fitted without any of your claims. So adding a claim can shift another's σ, and tip a close verdict.
 
+The debriefing says what each claim really held, which doesn't change its verdict or your score:
+- **particle**, if the bracket holds a real particle's mass. A bracket includes its lower mass but not its upper one.
+- Otherwise **edge**, if it holds at least a twentieth of the collisions that one particle adds to an average batch.
+- Otherwise **chance**.
+
+Each particle's ★ line names the claim that holds its mass, or else says whether you caught its edge or missed it.
+
 ## What's proved
 **The data**
 - Each batch has exactly a million collisions. No key changes either batch or the particles, until you go on from the debriefing to a new hunt, which is sealed and has no claims.
@@ -39,6 +46,9 @@ The background is fitted without any of your claims. So adding a claim can shift
 - A claim is for the range of the bracket at the time. It's accepted exactly when it's made before unsealing, is affordable and overlaps no other. You can't stake more than 10 in all, or lose more than you staked.
 - A claim is scored on the sealed collisions in the bracket that was locked. The open batch and the real particles have no part in the score.
 - Your final credibility is 10, plus the prize of each claim with 3σ or more, less the stake of each with under 2σ.
+
+**The truth**
+- A claim counts as "particle" exactly when a real particle's mass is in its bracket, and a particle is credited to a claim exactly when that claim holds its mass. Telling an edge from chance, and that the debriefing prints these answers on the right lines, are only tested.
 
 **The background**
 - Nothing inside a bracket can change the background that it's measured against, and nothing inside one claim can change another's significance, in either batch.

@@ -71,17 +71,22 @@ fn outcome_table(hunt: Hunt, results: Results, trials: Trials) {
     bracket = outcome.stake.bracket
     sigma = hunt.open_sigma(bracket)
     verdict = verdict_run(outcome.verdict)
-    is_real = results.nature.particles.any(particle => particle.peak().overlaps(bracket))
     line([
       run(" {letter(index)} ", staked),
       run(bracket.masses().pad_end(10)),
       run(sigmas(sigma).pad_start(6)),
       run("{sigmas(outcome.measured.sigma).pad_start(8)}  "),
       run("{verdict.text.pad_end(12)}{signed(outcome.gain()).pad_start(3)}   ", verdict.style),
-      if is_real { run("particle", palette.success) } else { run("chance  ") },
+      truth_run(truth_of(bracket, results.nature.particles)),
       run("{trials.count_reaching(sigma).with_commas().pad_start(7)} in {trial_total(trials)}"),
     ])
   }
+}
+
+table truth_run(truth: Truth) -> Run {
+  :particle => run("particle", palette.success)
+  :edge     => run("edge    ", exciting)
+  :chance   => run("chance  ")
 }
 
 fn particle_list(hunt: Hunt, results: Results) {
@@ -95,12 +100,16 @@ fn particle_list(hunt: Hunt, results: Results) {
     line([
       run(" ★ Real particle at {spectrum.lowest_mass + particle.center} GeV", palette.success),
       run(" ({sigmas(hunt.open_sigma(peak))} open, {sigmas(sealed.sigma)} sealed): ", faint),
-      if hunt.find_overlap(peak) is some(index) {
-        run("your claim {letter(index)}")
-      } else {
-        run("you missed it")
-      },
+      run(fate_text(fate_of(particle, hunt))),
     ])
+  }
+}
+
+fn fate_text(fate: Fate) -> Text {
+  match fate {
+    :claimed(index) => "your claim {letter(index)}"
+    :edge_caught => "you caught its edge"
+    :missed => "you missed it"
   }
 }
 

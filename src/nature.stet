@@ -72,6 +72,11 @@ fn Particle.collisions_in(self, channel: Int) -> F64 {
   @collisions * (-0.5 * distance * distance).exp() / (@spread * tau.sqrt())
 }
 
+// Returns the fraction of this particle's collisions that fall in the bracket, in an average batch.
+pub fn Particle.share_in(self, bracket: Bracket) -> F64 {
+  List.filled_by(bracket.size(), at => @collisions_in(bracket.start + at)).sum() / @collisions
+}
+
 // Runs the collider for one batch.
 pub fn Nature.collide(self, edit rng: Rng) -> Batch {
   claim result.counts.sum() == batch_size

@@ -395,7 +395,7 @@ test "every screen agrees with the model when the claims hold huge bumps" {
     Particle { center: 3500, spread: 5.0, collisions: 300.0 },
   ])
 
-  // B touches a peak, and D overlaps it by one channel. C is on nothing, and E is inconclusive.
+  // B and D are on the two edges of one particle. C is on nothing, and E is inconclusive.
   var model = Model.new(game)
   for (start, end) in [(560, 640), (2008, 2030), (1000, 1128), (1980, 1994), (3488, 3497)] {
     model.search(:aim(Bracket { start, end }))

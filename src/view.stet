@@ -15,6 +15,7 @@ import ./noise_chart
 import ./palette { accent, exciting, faint, plain, run, staked, strong, warning }
 import ./spectrum { Batch }
 import ./stakes { Venue, Verdict, confirming_sigma, inconclusive_sigma, starting_credibility }
+import ./truth { Fate, Truth, fate_of, truth_of }
 
 const least_columns = 80
 const least_rows = 24
