@@ -183,6 +183,39 @@ test "a particle's line names the claim that holds its mass, whatever its letter
   }
 }
 
+const too_near_a = "That's too near claim A. Leave 32 GeV between claims."
+
+test "a peak that's sliced in two is paid once" {
+  var game = Game.new(4)
+  _ = game.press_on(3932, 3943, "3")
+  _ = game.press_on(3943, 3956, "2")
+  expect game.debrief().credibility == 17
+}
+
+test "a claim needs 32 GeV on each side, and one that's nearer costs nothing" {
+  var game = Game.new(4)
+  _ = game.press_on(3932, 3943, "3")
+  for low in [3943, 3974, 3888] {
+    screen = game.press_on(low, low + 13, "1")
+    expect screen.contains(too_near_a) and screen.contains(" 4 left")
+  }
+
+  expect game.press_on(3975, 3988, "1").contains(" 2 left")
+  expect game.press_on(3887, 3900, "1").contains(" 0 left")
+  expect game.debrief().credibility == 13
+}
+
+test "an overlap is reported before nearness, and credibility last, and x needs an overlap" {
+  var game = Game.new(4)
+  _ = game.press_on(3932, 3943, "3")
+  for low in [3975, 3887] { _ = game.press_on(low, low + 13, "1") }
+  expect game.press_on(3950, 3960, "1").contains(too_near_a)
+  expect game.press_on(3950, 3980, "1").contains("That overlaps claim B. Press x to withdraw it")
+  expect game.press_on(1000, 1016, "1").contains("You have only 0 credibility left to stake.")
+  expect game.press_on(3950, 3960, "x").contains("There's no claim in the bracket.")
+  expect game.app.hunt.stakes.size == 3
+}
+
 test "the next hunt starts afresh" {
   var game = game_with_two_claims()
   screen = game.press("uy\r\r\r\rn")
