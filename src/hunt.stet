@@ -22,7 +22,7 @@ pub type Hunt {
   // The player never stakes more credibility than she has.
   claim @stakes.sum(stake => stake.venue.cost) <= starting_credibility
 
-  // No collision counts toward two claims.
+  // Any two claims are at least 32 GeV apart, so that a bump can't be sliced in two.
   claim every i in 0..@stakes.size {
     every j in 0..i { are_apart(@stakes[i].bracket, @stakes[j].bracket) }
   }
@@ -41,7 +41,7 @@ pub spec fn have_same_data(a: Hunt, b: Hunt) -> Bool {
 
 pub spec fn Hunt.sealed_batch(self) -> Batch { @sealed }
 
-spec fn are_apart(a: Bracket, b: Bracket) -> Bool { a.end <= b.start or b.end <= a.start }
+spec fn are_apart(a: Bracket, b: Bracket) -> Bool { b.start - a.end >= 32 or a.start - b.end >= 32 }
 
 pub fn Hunt.new(seed: Seed) -> Hunt {
   claim result.seed == seed and result.stakes.is_empty() and not result.is_unsealed

@@ -71,6 +71,22 @@ test "claims can touch but not overlap, and can spend all ten points but no more
   expect hunt.unspent() == 6 and hunt.stakes == [stake_on(120, 130, :paper)]
 }
 
+// A peak is widest when its spread is 10, so two claims on its very ends are the hardest to refuse.
+test "no particle's peak can be shared between two claims" (seed: Seed, places: (u8, u8)) {
+  fresh = Hunt.new(seed)
+  widest = Particle { center: 2000, spread: 10.0, collisions: 500.0 }
+  for particle in fresh.nature.particles + [widest] {
+    peak = particle.peak()
+    drawn = (peak.start + places.0 % peak.size(), peak.start + places.1 % peak.size())
+    for (first, second) in [drawn, (peak.start, peak.end - 1)] {
+      var hunt = copy fresh
+      hunt.stake(stake_on(first, first + 1, :seminar))
+      hunt.stake(stake_on(second, second + 1, :seminar)) catch _ {}
+      expect hunt.stakes.size == 1
+    }
+  }
+}
+
 test "there are no results before unsealing, and no changes after it" {
   var hunt = Hunt.new(1)
   hunt.stake(stake_on(100, 120, :seminar))

@@ -68,6 +68,25 @@ fn Model.claim_at(self, bracket: Bracket) -> Size? {
   @claims.find_where(each => share_a_channel(each.bracket, bracket))
 }
 
+// Returns the notice that turns down a claim, if the rules do.
+fn Model.refusal(self, bracket: Bracket, bet: Bet) -> Text? {
+  if @claim_at(bracket) is some(index) {
+    return "That overlaps claim {letters[index]}. Press x to withdraw it first."
+  }
+
+  for index, each in @claims {
+    if max(each.bracket.start, bracket.start) - min(each.bracket.end, bracket.end) < 32 {
+      return "That's too near claim {letters[index]}. Leave 32 GeV between claims."
+    }
+  }
+
+  if bet.cost > @unspent() {
+    return "You have only {@unspent()} credibility left to stake."
+  }
+
+  none
+}
+
 fn masses(bracket: Bracket) -> Text { "{200 + bracket.start}–{200 + bracket.end}" }
 
 // Returns a row's text with single spaces, so that the model needn't know the layout.
@@ -135,6 +154,7 @@ type Step = steer(Steer) | aim(Bracket) | stake(Bet) | withdraw
 
 fn Model.search(edit self, step: Step) {
   bracket = @lens.bracket()
+  var notice: Text? = none
   match step {
     :steer(steer) => @steer(steer, @brackets())
     :aim(target) => {
@@ -143,9 +163,8 @@ fn Model.search(edit self, step: Step) {
     }
     :stake(bet) => {
       _ = @game.press(bet.key)
-      if @claim_at(bracket) is none and bet.cost <= @unspent() {
-        @claims.push(Claim { bracket, bet })
-      }
+      notice = @refusal(bracket, bet)
+      if notice is none { @claims.push(Claim { bracket, bet }) }
     }
     :withdraw => {
       _ = @game.press("x")
@@ -155,6 +174,8 @@ fn Model.search(edit self, step: Step) {
 
   meter = "{"●".repeat(@unspent())}{"○".repeat(10 - @unspent())} {@unspent()} left"
   lines = @expect_plot(:open, meter)
+  if notice is some(text) { expect lines[1] == text }
+
   var listed = List<Text>()
   for index, each in @claims {
     middle = 200 + (each.bracket.start + each.bracket.end) / 2
@@ -344,6 +365,22 @@ test "every screen agrees with a plain model" (
   var model = Model.new(Game.new(seed, (80 + extra.0 % 64, 24 + extra.1 % 16)))
   for step in steps { model.search(step) }
   _ = model.finish(moves)
+}
+
+// These all fall within 200 GeV, so that they often overlap or are too near several claims at once.
+data Attempt { start: Place, size: Span, bet: Bet, is_withdrawal: Bool }
+
+type Place = Int where 0 <= it < 176
+type Span = Int where 1 <= it <= 24
+type Attempts = List<Attempt> where it.size <= 12
+
+test "crowded claims are accepted, refused and withdrawn as the model says" (attempts: Attempts) {
+  set_time_limit(120s)
+  var model = Model.new(Game.new(4))
+  for attempt in attempts {
+    model.search(:aim(Bracket { start: attempt.start, end: attempt.start + attempt.size }))
+    model.search(if attempt.is_withdrawal { :withdraw } else { :stake(attempt.bet) })
+  }
 }
 
 // A bracket that has one end `offset` channels from a particle's mass. Brackets that are drawn from
