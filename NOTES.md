@@ -12,12 +12,14 @@ None.
 6. I can never stake more credibility than I have, or lose more than I staked.
 7. The debriefing is honest about luck: its noise has no particles in it, and is measured as my bumps were.
 8. The debriefing calls my claim "particle" exactly when a real particle's mass is inside its bracket, and that particle's line then names it.
+9. No two of my claims are ever less than 32 GeV apart.
 
 ## Other rules
 - Each batch has a million collisions.
 - The hunt's number stays on the screen. The seal needn't hold against a player who replays that hunt.
 - A bracket is a whole number of bins, and at most 128 GeV wide. It includes its lower mass but not its upper one. Changing the bin width keeps its size in bins, and never moves a claim.
-- Claims may touch but not overlap. One can be withdrawn for a full refund until unsealing, and the later ones then move up a letter.
+- A claim that's refused costs nothing, and gets one notice. An overlap with any claim comes first, then being too near one, and too little credibility last. The notice names the earliest letter that it applies to.
+- x withdraws only a claim that the bracket overlaps. That's a full refund until unsealing, and the later claims then move up a letter.
 - The player may unseal with no claims, or with credibility unspent, which she keeps. Nothing is carried to the next hunt or saved.
 - Each batch's background is fitted to that batch alone. It leaves out every claim and the current bracket, so a claim's significance can shift in either batch when another is added, and that can tip a close verdict. The shift is usually a few tenths at most, but it can pass 3σ when wide claims fill the low end. A particle that isn't bracketed is fitted as background, which can lower a wide bracket near it by over 1σ.
 - Noise may make its bump anywhere, since the player could have bracketed any range. Its fit leaves out only its own best bracket, and the search for that bracket is approximate.

@@ -22,6 +22,8 @@ It needs a terminal of at least 80 columns by 24 rows.
 
 You start with 10 credibility. A claim wins its prize if the sealed batch shows 3σ or more in its bracket, and loses its stake below 2σ.
 
+At least 32 GeV must lie between any two claims, from the lower one's upper mass to the higher one's lower mass. A claim that's nearer is refused, and costs nothing.
+
 The background is fitted without any of your claims. So adding a claim can shift another's σ, and tip a close verdict.
 
 The debriefing says what each claim really held, which doesn't change its verdict or your score:
@@ -43,7 +45,7 @@ Each particle's ★ line names the claim that holds its mass, or else says wheth
 - Once the claims are locked, no key adds, moves or withdraws one.
 
 **The score**
-- A claim is for the range of the bracket at the time. It's accepted exactly when it's made before unsealing, is affordable and overlaps no other. You can't stake more than 10 in all, or lose more than you staked.
+- A claim is for the range of the bracket at the time. It's accepted exactly when it's made before unsealing, is affordable and is at least 32 GeV from every other. No two of your claims are ever nearer than that. You can't stake more than 10 in all, or lose more than you staked.
 - A claim is scored on the sealed collisions in the bracket that was locked. The open batch and the real particles have no part in the score.
 - Your final credibility is 10, plus the prize of each claim with 3σ or more, less the stake of each with under 2σ.
 

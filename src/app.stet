@@ -4,7 +4,7 @@ import ./hunt { Hunt, Refusal, Results, Seed }
 import ./lens { Lens }
 import ./noise { Trials }
 import ./spectrum { Bracket }
-import ./stakes { Stake, Venue }
+import ./stakes { Stake, Venue, least_gap }
 
 // The stakes are tested one by one. `suspense` shows one in the open batch for a moment, so that
 // the player sees it stand or melt when `verdict` shows the same range in the sealed batch.
@@ -36,7 +36,7 @@ pub fn App.stake(edit self, venue: Venue) {
   @hunt.stake(Stake { bracket: @lens.bracket(), venue }) catch refusal { @explain(refusal) }
 }
 
-// Withdraws the first stake that the bracket touches.
+// Withdraws the first stake that the bracket overlaps.
 pub fn App.withdraw(edit self) {
   if @hunt.find_overlap(@lens.bracket()) is some(index) {
     @hunt.withdraw(index) catch refusal { @explain(refusal) }
@@ -49,6 +49,8 @@ fn App.explain(edit self, refusal: Refusal) {
   @notice = match refusal {
     :locked => "Your claims are locked."
     :overlaps(index) => "That overlaps claim {letter(index)}. Press x to withdraw it first."
+    :too_near(index) =>
+      "That's too near claim {letter(index)}. Leave {least_gap} GeV between claims."
     :too_costly => "You have only {@hunt.unspent()} credibility left to stake."
   }
 }

@@ -4,7 +4,7 @@ import random
 import ./background { Measurement, Tenths }
 import ./nature { Nature }
 import ./spectrum { Batch, Bracket, batch_size }
-import ./stakes { Stake, Verdict, starting_credibility, verdict_for }
+import ./stakes { Stake, Verdict, least_gap, starting_credibility, verdict_for }
 
 // A hunt's number, from which all of its data follows.
 pub type Seed = u32
@@ -84,7 +84,7 @@ pub fn Hunt.find_overlap(self, bracket: Bracket) -> Size? {
   @stakes.find_where(stake => stake.bracket.overlaps(bracket))
 }
 
-pub type Refusal = locked | overlaps(index: Size) | too_costly
+pub type Refusal = locked | overlaps(index: Size) | too_near(index: Size) | too_costly
 
 pub fn Hunt.stake(edit self, stake: Stake) {
   // A claim is accepted whenever it's in time, affordable and clear of the others.
@@ -97,6 +97,8 @@ pub fn Hunt.stake(edit self, stake: Stake) {
 
   if @is_unsealed { fail Refusal.locked }
   if @find_overlap(stake.bracket) is some(index) { fail Refusal.overlaps(index) }
+  neighbor = @stakes.find_where(other => other.bracket.gap_to(stake.bracket) < least_gap)
+  if neighbor is some(index) { fail Refusal.too_near(index) }
   if stake.venue.cost > @unspent() { fail Refusal.too_costly }
   @stakes.push(stake)
 }

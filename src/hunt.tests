@@ -60,15 +60,23 @@ fn stake_on(start: Int, end: Int, venue: Venue) -> Stake {
   Stake { bracket: Bracket { start, end }, venue }
 }
 
-test "claims can touch but not overlap, and can spend all ten points but no more" {
+test "claims can be 32 GeV apart but no nearer, and can spend all ten points but no more" {
   var hunt = Hunt.new(1)
   hunt.stake(stake_on(100, 120, :press_conference))
   expect hunt.stake(stake_on(119, 130, :seminar)) fails :overlaps(0)
-  expect hunt.stake(stake_on(120, 130, :press_conference)) fails :too_costly
-  hunt.stake(stake_on(120, 130, :paper))
+  expect hunt.stake(stake_on(120, 130, :seminar)) fails :too_near(0)
+  expect hunt.stake(stake_on(151, 162, :seminar)) fails :too_near(0)
+  expect hunt.stake(stake_on(152, 162, :press_conference)) fails :too_costly
+  hunt.stake(stake_on(152, 162, :paper))
   expect hunt.unspent() == 0
   hunt.withdraw(0)
-  expect hunt.unspent() == 6 and hunt.stakes == [stake_on(120, 130, :paper)]
+  expect hunt.unspent() == 6 and hunt.stakes == [stake_on(152, 162, :paper)]
+}
+
+test "a claim that's too near two others is refused for the earlier, even if that's further off" {
+  var hunt = Hunt.new(1)
+  for start in [1000, 150, 100] { hunt.stake(stake_on(start, start + 10, :seminar)) }
+  expect hunt.stake(stake_on(110, 120, :seminar)) fails :too_near(1)
 }
 
 // A peak is widest when its spread is 10, so two claims on its very ends are the hardest to refuse.

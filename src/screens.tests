@@ -428,13 +428,13 @@ test "every screen agrees with the model when the claims hold huge bumps" {
   var game = Game.new(4)
   game.app.hunt = hunt.with_particles(game.app.hunt, [
     Particle { center: 600, spread: 5.0, collisions: 20_000.0 },
-    Particle { center: 2000, spread: 5.0, collisions: 10_000.0 },
+    Particle { center: 2000, spread: 15.0, collisions: 10_000.0 },
     Particle { center: 3500, spread: 5.0, collisions: 300.0 },
   ])
 
   // B and D are on the two edges of one particle. C is on nothing, and E is inconclusive.
   var model = Model.new(game)
-  for (start, end) in [(560, 640), (2008, 2030), (1000, 1128), (1980, 1994), (3488, 3497)] {
+  for (start, end) in [(560, 640), (2022, 2044), (1000, 1128), (1966, 1980), (3488, 3497)] {
     model.search(:aim(Bracket { start, end }))
     model.search(:stake(:small))
   }

@@ -83,7 +83,7 @@ fn Worlds.send(edit self, event: Event) -> Bool {
 // The keys come from the screen itself, so one that's added later is tried too.
 test "no key on any screen gives away the sealed batch or the particles" {
   set_time_limit(120s)
-  opening = each("", "?", "u", "3LL1", "3LL13", "3LL1u", home + "x")
+  opening = each("", "?", "u", "3LL1", "3LL13", "3lll1", "3LL1u", home + "x")
   var worlds = Worlds.new(4)
   worlds.press(up.repeat(3) + opening)
   for event in worlds.real.session.active_events() {

@@ -45,6 +45,9 @@ pub fn Bracket.holds(self, channel: Int) -> Bool { @start <= channel < @end }
 
 pub fn Bracket.overlaps(self, other: Bracket) -> Bool { @start < other.end and other.start < @end }
 
+// Returns the number of channels between two brackets, which is negative if they overlap.
+pub fn Bracket.gap_to(self, other: Bracket) -> Int { max(other.start - @end, @start - other.end) }
+
 pub fn Bracket.masses(self) -> Text { "{lowest_mass + @start}–{lowest_mass + @end}" }
 
 pub fn Batch.count_in(self, bracket: Bracket) -> Int { @counts[bracket.start..bracket.end].sum() }

@@ -4,6 +4,9 @@ import ./spectrum { Bracket }
 
 pub const starting_credibility = 10
 
+// The GeV that must lie between two claims. No particle's peak is this wide.
+pub const least_gap = 32
+
 // A louder announcement risks more for each point that it can win. So the seminar is the best bet
 // on a bump that's less likely than not to be confirmed, and the press conference on one that has
 // better than two chances in three.

@@ -36,6 +36,7 @@ test "a claim that's refused says why, until the next key" {
   var game = Game.new(7)
   expect game.press("x").contains("There's no claim in the bracket.")
   expect game.press("3" + right + "1").contains("That overlaps claim A.")
+  expect game.press(right + "3").contains("That's too near claim A.")
   expect game.press(right + "3").contains("You have only 4 credibility left")
   expect not game.press(right).contains("You have only")
 }
@@ -271,6 +272,7 @@ test "the rules fit on the smallest screen, and reading them changes nothing" {
   before = game.press("")
   rules = game.press("?")
   expect rules.contains("you lose your stake") and not rules.contains("…")
+  expect rules.words().list().join(" ").contains("Leave at least 32 GeV between any two claims.")
   expect game.press("\r") == before
 }
 

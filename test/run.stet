@@ -33,7 +33,7 @@ fn main() {
   wait_for(terminal, edit screen, "Hunt 7")
 
   // Stake five claims on the widest brackets, and play through to the last batch of noise.
-  terminal.add("1ll1ll1ll1ll1uy".bytes)
+  terminal.add("1lll1lll1lll1lll1uy".bytes)
   wait_for(terminal, edit screen, "The sealed batch shows")
   terminal.add("\r".repeat(9).bytes)
   wait_for(terminal, edit screen, "each of 1,000 batches")
