@@ -25,6 +25,17 @@ test "the readout compares the bracket with the background" {
   expect screen.contains("1248–1272 GeV  seen 8,137  background 8,247  excess -110  -1.3σ")
 }
 
+test "a dip that runs past the bottom of the plot ends in an arrow, and a shallower one doesn't" {
+  var game = Game.new(7)
+  lines = game.press(up.repeat(3) + home + "\x1b[6~").lines()
+  expect lines[18].starts_with("    GeV 200 ")
+
+  // 248–256 is at -3.8 sigma, and 656–664 at about -2.2.
+  bottom = lines[16].char_list()[8..].map(char => "{char}")
+  expect bottom[(248 - 200) / 8] == "▼"
+  expect bottom[(656 - 200) / 8] == "▁"
+}
+
 test "a claim spends credibility, and withdrawing it gives that back" {
   var game = Game.new(7)
   screen = game.press(up.repeat(3) + "LL2")
