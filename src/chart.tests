@@ -133,6 +133,61 @@ fn expect_spike_in_place(lens: Lens, columns: Int, place: Int) {
   expect masses.size >= 2 and labeled == masses.map(mass => (mass - 200) / width)
 }
 
+// Returns each cell in one column of the plots, from the top of the frame down.
+fn cells_in(frame: Frame, column: Int) -> List<(Text, Style)> {
+  frame.runs().map(runs => {
+    cells = runs.flat_map(run => run.text.char_list().map(char => ("{char}", run.style)))
+    cells.get(gutter + column) else (" ", Style {})
+  })
+}
+
+// Returns how many eighths of a cell are colored in.
+fn ink_in(glyph: Str, style: Style) -> Int {
+  eighths = " ▁▂▃▄▅▆▇█".char_list().find_where(char => "{char}" == glyph) else return 0
+  if style.reverse { 8 - eighths } else { eighths }
+}
+
+// Draws `count` in one channel, with 100 in the others, and reads its bar as a player would:
+// against the scale at the side.
+fn expect_honest_bar(count: spectrum.Count, rows: Int) {
+  var lens = Lens.new(), frame = Frame.new((17, rows))
+  for _ in 0..6 { lens.halve_bins() }
+  var batch = Batch { counts: List.filled(channel_count, spectrum.Count(100)) }
+  batch.counts[lens.bracket().start + 1] = count
+  draw(edit frame, batch, lens, [], [])
+
+  lines = frame.text().lines()
+  top = lines.find_where(line => line.starts_with("    +4σ┤")) else panic("there's no scale")
+  zero = lines.find_last_where(line => line.starts_with("      0┤")) else panic("there's no zero")
+  cells = cells_in(frame, 4)
+  (above, below) = (cells[top..zero + 1].reversed(), copy cells[zero + 1..rows - 2])
+
+  sigma = background.significance(count, 100.0)
+  length = rounded(sigma.abs() / 4.0 * F64(8 * above.size))
+  (bar, other_side, arrow) = if sigma < 0.0 { (below, above, "▼") } else { (above, below, "▲") }
+  expect other_side.all(((glyph, style)) => ink_in(glyph, style) == 0 and not "▲▼".contains(glyph))
+
+  ink = bar.sum(((glyph, style)) => ink_in(glyph, style))
+  if length <= 8 * bar.size {
+    expect ink == length
+  } else {
+    (tip, style) = bar[bar.size - 1]
+    expect tip == arrow and not style.reverse and ink == 8 * (bar.size - 1)
+  }
+}
+
+test "at any height, a bar has its true length, or else fills its side and ends in an arrow" (
+  count: u8,
+  extra_rows: u8,
+) {
+  expect_honest_bar(count, 11 + Int(extra_rows))
+}
+
+// The plot's bottom is 1.3 to 2.7 sigma below zero, depending on how its rows divide.
+test "a bar gets its arrow just as it passes either end of the plot" {
+  expect_honest_bar(each(each(72..=89), each(140..=146)), each(11, 13, 15, 17, 18, 19, 20, 21, 60))
+}
+
 // A run of digits, and the cell where it starts.
 data Number { row: Int, column: Int, digits: Text }
 
