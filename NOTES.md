@@ -28,5 +28,6 @@ None.
 - An edge is one claim's share of one particle. Smaller shares in two claims, or of two particles, don't add up to one.
 - The σs on a particle's line are for its peak, which reaches 1.4 standard deviations to each side.
 - A hunt has no particle one time in eight, and three just as often. Each adds 3.8 to 5.4 times the scatter of the background under its peak, which the readout shows as up to 0.3σ less on average.
+- A bar that runs past the top of the lower plot ends in ▲, and one past its bottom in ▼. The top is +4σ, and the bottom depends on the window's height. A bar's length is rounded to an eighth of a row first.
 - A particle's ★ takes the place of any mass on the axis that it lands on.
 - `n` goes to the hunt with the next number.

@@ -205,6 +205,8 @@ fn draw_excess(edit frame: Frame, band: Band, bars: [Bar]) {
       glyph = block(8 + height + 8 * row)
       frame.put(gutter + column, zero_row + 1 + row, glyph, Style { ..style, reverse: true })
     }
+
+    if -height > 8 * rows_below { frame.put(gutter + column, band.bottom(), "▼", style) }
   }
 }
 
