@@ -63,7 +63,8 @@ The proofs stop at the values that are handed to the drawing code. They say noth
 
 ## What's only tested
 - That the screens before unsealing give nothing away. Three hunts that share only their open batch get the same keys, and have to match in every cell and color, apart from the hunt's number (src/secrecy.tests).
-- What the screens show. Whole hunts are played beside a plain model, which checks which batch each screen has, the readout, the claims, the verdicts, and the debriefing's numbers, particles and noise (src/screens.tests). The drawing of the charts and the keys have tests of their own.
+- What the screens show. Whole hunts are played beside a plain model, which checks which batch each screen has, the readout, the claims and why one is refused, the verdicts, and the debriefing's numbers, truths, particles and noise (src/screens.tests). The drawing of the charts and the keys have tests of their own.
+- That no particle's peak can be shared between two claims, and that a hunt's data stays the same from one version to the next, which is checked for five hunts.
 - The statistics: that the batches are independent, that the estimate is close to the true background, that a σ means what it should, and how common and strong the particles are.
 - That there are 1,000 batches of noise, and that the search of each finds its best bracket. That search ranks brackets by an approximation, from a fit of the whole batch, and then measures the winner as yours are measured. In 1,500 batches it fell short twice, by 0.1σ.
 
