@@ -13,14 +13,17 @@ None.
 7. The debriefing is honest about luck: its noise has no particles in it, and is measured as my bumps were.
 8. The debriefing calls my claim "particle" exactly when a real particle's mass is inside its bracket, and that particle's line then names it.
 9. No two of my claims are ever less than 32 GeV apart.
+10. Once I've seen anything of a hunt's sealed batch, that hunt counts in my career exactly once, with the claims that I locked, even if I quit, the game is killed, or it's open twice.
+11. Each hunt of a career starts with exactly what the last one left me, and I can never stake more than that.
+12. The same claims get the same verdicts in a career as in a single hunt.
 
 ## Other rules
 - Each batch has a million collisions.
 - The hunt's number stays on the screen. The seal needn't hold against a player who replays that hunt.
 - A bracket is a whole number of bins, and at most 128 GeV wide. It includes its lower mass but not its upper one. Changing the bin width keeps its size in bins, and never moves a claim.
-- A claim that's refused costs nothing, and gets one notice. An overlap with any claim comes first, then being too near one, and too little credibility last. The notice names the earliest letter that it applies to.
+- A claim that's refused costs nothing, and gets one notice. An overlap with any claim comes first, then being too near one, then too little credibility, and being a sixth claim last. The notice names the earliest letter that it applies to.
 - x withdraws only a claim that the bracket overlaps. That's a full refund until unsealing, and the later claims then move up a letter.
-- The player may unseal with no claims, or with credibility unspent, which she keeps. Nothing is carried to the next hunt or saved.
+- The player may unseal with no claims, or with credibility unspent, which she keeps. Outside a career, nothing is carried to the next hunt or saved.
 - Each batch's background is fitted to that batch alone. It leaves out every claim and the current bracket, so a claim's significance can shift in either batch when another is added, and that can tip a close verdict. The shift is usually a few tenths at most, but it can pass 3σ when wide claims fill the low end. A particle that isn't bracketed is fitted as background, which can lower a wide bracket near it by over 1σ.
 - Noise may make its bump anywhere, since the player could have bracketed any range. Its fit leaves out only its own best bracket, and the search for that bracket is approximate.
 - A significance is rounded down to a tenth, and the verdict uses the number that's shown. Noise that ties with a claim counts as having done as well.
@@ -30,4 +33,9 @@ None.
 - A hunt has no particle one time in eight, and three just as often. Each adds 3.8 to 5.4 times the scatter of the background under its peak, which the readout shows as up to 0.3σ less on average.
 - A bar that runs past the top of the lower plot ends in ▲, and one past its bottom in ▼. The top is +4σ, and the bottom depends on the window's height. A bar's length is rounded to an eighth of a row first.
 - A particle's ★ takes the place of any mass on the axis that it lands on.
-- `n` goes to the hunt with the next number.
+- The next hunt has the next number, and 0 follows 4294967295.
+- In the search, the credibility's dots are left out if its line would be too long for the window. The claims' dots then become numbers in the same way, all at once, as in ●6.
+- A career's file is legal if its claims could have been played, in order, by the rules. It holds no scores, which are worked out again on resuming.
+- Any save in another window counts as moving on, even a claim that was then withdrawn. Only opening the career there doesn't. A key that the rules refuse gets their notice, since it has nothing to save.
+- If an unsealing can't be saved, the question closes, and the notice is in the search.
+- If the disk reports an error after the file already holds a change, that change counts as saved. Another window may have seen it, so taking it back could break rule 10.
