@@ -52,6 +52,7 @@ fn App.explain(edit self, refusal: Refusal) {
     :too_near(index) =>
       "That's too near claim {letter(index)}. Leave {least_gap} GeV between claims."
     :too_costly => "You have only {@hunt.unspent()} credibility left to stake."
+    :too_many => "Five claims is the most in one hunt."
   }
 }
 

@@ -19,7 +19,7 @@ fn briefing_screen(edit app: App) {
     )
     step(
       "2 Stake",
-      "You have {starting_credibility} credibility. Press 1, 2 or 3 to claim the bracket at a seminar, in a paper or at a press conference. The louder you are, the more you stake ● and the more you can win. Leave at least {stakes.least_gap} GeV between any two claims.",
+      "You have {app.hunt.credibility} credibility. Press 1, 2 or 3 to claim the bracket at a seminar, in a paper or at a press conference. The louder you are, the more you stake ● and the more you can win. Leave at least {stakes.least_gap} GeV between any two claims.",
     )
     step(
       "3 Unseal",

@@ -16,7 +16,7 @@ fn debriefing_screen(edit app: App) {
   line([
     run(" Hunt {app.hunt.seed}", accent),
     run("  debriefing  ", strong),
-    run("credibility {starting_credibility} → {results.credibility()}", staked),
+    run("credibility {results.before} → {results.credibility()}", staked),
     run("  {reputation(results.credibility())}"),
   ])
   ui.label("")

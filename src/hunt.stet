@@ -4,13 +4,17 @@ import random
 import ./background { Measurement, Tenths }
 import ./nature { Nature }
 import ./spectrum { Batch, Bracket, batch_size }
-import ./stakes { Stake, Verdict, least_gap, starting_credibility, verdict_for }
+import ./stakes {
+  Credibility, Stake, Verdict, least_gap, most_stakes, starting_credibility, verdict_for,
+}
 
 // A hunt's number, from which all of its data follows.
 pub type Seed = u32
 
+// `credibility` is what the player came to this hunt with.
 pub type Hunt {
   pub readonly seed: Seed,
+  pub readonly credibility: Credibility,
   pub readonly open: Batch,
   sealed: Batch,
   nature: Nature,
@@ -19,15 +23,16 @@ pub type Hunt {
 }
   claim @open.counts.sum() == batch_size and @sealed.counts.sum() == batch_size
 
-  // The player never stakes more credibility than she has.
-  claim @stakes.sum(stake => stake.venue.cost) <= starting_credibility
+  // The player never stakes more credibility than she has, or on more than five claims.
+  claim @stakes.sum(stake => stake.venue.cost) <= @credibility
+  claim @stakes.size <= 5
 
   // Any two claims are at least 32 GeV apart, so that a bump can't be sliced in two.
   claim every i in 0..@stakes.size {
     every j in 0..i { are_apart(@stakes[i].bracket, @stakes[j].bracket) }
   }
 
-  // Both batches and the truth are fixed before play.
+  // Both batches, the truth and the credibility to stake are fixed before play.
   claim every method { have_same_data(self, old self) }
 
   // Unsealing locks the claims for good.
@@ -36,15 +41,20 @@ pub type Hunt {
   }
 
 pub spec fn have_same_data(a: Hunt, b: Hunt) -> Bool {
-  a.seed == b.seed and a.open == b.open and a.sealed == b.sealed and identical(a.nature, b.nature)
+  a.seed == b.seed
+    and a.credibility == b.credibility
+    and a.open == b.open
+    and a.sealed == b.sealed
+    and identical(a.nature, b.nature)
 }
 
 pub spec fn Hunt.sealed_batch(self) -> Batch { @sealed }
 
 spec fn are_apart(a: Bracket, b: Bracket) -> Bool { b.start - a.end >= 32 or a.start - b.end >= 32 }
 
-pub fn Hunt.new(seed: Seed) -> Hunt {
-  claim result.seed == seed and result.stakes.is_empty() and not result.is_unsealed
+pub fn Hunt.new(seed: Seed, credibility: Credibility = starting_credibility) -> Hunt {
+  claim result.seed == seed and result.credibility == credibility
+  claim result.stakes.is_empty() and not result.is_unsealed
 
   // The particles that will be revealed are the ones that made both batches.
   claim any Nature.collide(source, _) returned batch {
@@ -59,7 +69,7 @@ pub fn Hunt.new(seed: Seed) -> Hunt {
   nature = Nature.invent(edit rng)
   open = nature.collide(edit rng)
   sealed = nature.collide(edit rng)
-  Hunt { seed, open, sealed, nature }
+  Hunt { seed, credibility, open, sealed, nature }
 }
 
 pub fn Hunt.brackets(self) -> List<Bracket> {
@@ -69,9 +79,9 @@ pub fn Hunt.brackets(self) -> List<Bracket> {
 }
 
 pub fn Hunt.unspent(self) -> Int {
-  claim result == 10 - @stakes.sum(stake => stake.venue.cost)
+  claim result == @credibility - @stakes.sum(stake => stake.venue.cost)
 
-  starting_credibility - @stakes.sum(stake => stake.venue.cost)
+  @credibility - @stakes.sum(stake => stake.venue.cost)
 }
 
 // Returns how good a bump looks before unsealing. This has no part in its score.
@@ -84,13 +94,14 @@ pub fn Hunt.find_overlap(self, bracket: Bracket) -> Size? {
   @stakes.find_where(stake => stake.bracket.overlaps(bracket))
 }
 
-pub type Refusal = locked | overlaps(index: Size) | too_near(index: Size) | too_costly
+pub type Refusal = locked | overlaps(index: Size) | too_near(index: Size) | too_costly | too_many
 
 pub fn Hunt.stake(edit self, stake: Stake) {
-  // A claim is accepted whenever it's in time, affordable and clear of the others.
+  // A claim is accepted whenever it's in time, affordable, clear of the others and not a sixth.
   claim succeeds
     == (not old @is_unsealed
-      and (old @stakes).sum(other => other.venue.cost) + stake.venue.cost <= starting_credibility
+      and (old @stakes).sum(other => other.venue.cost) + stake.venue.cost <= @credibility
+      and (old @stakes).size < 5
       and every other in old @stakes { are_apart(other.bracket, stake.bracket) })
   claim @stakes == if succeeds { old @stakes + [stake] } else { old @stakes }
   claim @is_unsealed == old @is_unsealed
@@ -100,6 +111,7 @@ pub fn Hunt.stake(edit self, stake: Stake) {
   neighbor = @stakes.find_where(other => other.bracket.gap_to(stake.bracket) < least_gap)
   if neighbor is some(index) { fail Refusal.too_near(index) }
   if stake.venue.cost > @unspent() { fail Refusal.too_costly }
+  if @stakes.size >= most_stakes { fail Refusal.too_many }
   @stakes.push(stake)
 }
 
@@ -126,7 +138,8 @@ pub data Outcome { stake: Stake, measured: Measurement, verdict: Verdict }
 pub fn Outcome.gain(self) -> Int { @stake.venue.gain(@verdict) }
 
 // All that unsealing brings to light. There's an outcome for each stake, in the same order.
-pub data Results { sealed: Batch, nature: Nature, outcomes: List<Outcome> }
+// `before` is the credibility that the outcomes add to.
+pub data Results { before: Credibility, sealed: Batch, nature: Nature, outcomes: List<Outcome> }
 
 // What an outcome is worth, in the words of the rules that the player is shown.
 spec fn payout(outcome: Outcome) -> Int {
@@ -138,16 +151,17 @@ spec fn payout(outcome: Outcome) -> Int {
 }
 
 pub fn Results.credibility(self) -> Int {
-  claim result == 10 + @outcomes.sum(outcome => payout(outcome))
+  claim result == @before + @outcomes.sum(outcome => payout(outcome))
 
-  starting_credibility + @outcomes.sum(outcome => outcome.gain())
+  @before + @outcomes.sum(outcome => outcome.gain())
 }
 
 // This is the only way to the sealed batch and the truth.
 pub fn Hunt.results(self) -> Results? {
   claim (result is not none) == @is_unsealed
   claim if result is some(results) {
-    results.sealed == @sealed
+    results.before == @credibility
+      and results.sealed == @sealed
       and identical(results.nature, @nature)
       and results.outcomes.size == @stakes.size
   }
@@ -172,7 +186,7 @@ pub fn Hunt.results(self) -> Results? {
   if not @is_unsealed { return none }
   brackets = @brackets()
   outcomes = @stakes.map(stake => score(stake, @sealed, brackets))
-  Results { sealed: @sealed, nature: @nature, outcomes }
+  Results { before: @credibility, sealed: @sealed, nature: @nature, outcomes }
 }
 
 fn score(stake: Stake, sealed: Batch, brackets: [Bracket]) -> Outcome {

@@ -166,3 +166,21 @@ test "most tempting bumps are chance, and the sealed batch tells them from parti
   expect real.count(sigma => sigma >= 30) > real.size * 3 / 4
   expect chance.count(sigma => sigma >= 30) < chance.size / 100
 }
+
+test "all of any credibility can be staked, but no more" {
+  var hunt = Hunt.new(1, 2)
+  expect hunt.stake(stake_on(100, 120, :paper)) fails :too_costly
+  hunt.stake(stake_on(100, 120, :seminar))
+  expect hunt.unspent() == 0
+}
+
+test "a sixth claim is refused, and for being the sixth only if nothing else is wrong with it" {
+  var hunt = Hunt.new(1, 13)
+  for start in 100..=500 by 100 { hunt.stake(stake_on(start, start + 10, :seminar)) }
+  expect hunt.stake(stake_on(205, 215, :seminar)) fails :overlaps(1)
+  expect hunt.stake(stake_on(215, 225, :seminar)) fails :too_near(1)
+  expect hunt.stake(stake_on(600, 610, :paper)) fails :too_costly
+  expect hunt.stake(stake_on(600, 610, :seminar)) fails :too_many
+  hunt.withdraw(0)
+  hunt.stake(stake_on(600, 610, :paper))
+}

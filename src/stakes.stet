@@ -2,7 +2,12 @@
 import ./background { Tenths }
 import ./spectrum { Bracket }
 
+pub type Credibility = Int where it >= 0
+
 pub const starting_credibility = 10
+
+// A hunt takes this many claims, however much credibility there is to stake.
+pub const most_stakes = 5
 
 // The GeV that must lie between two claims. No particle's peak is this wide.
 pub const least_gap = 32

@@ -59,7 +59,7 @@ fn is_go_on_pressed() -> Bool { is_any_pressed([:enter, :char(' ')]) }
 
 // The score after the first `tested` stakes, so that it gives away none of the later verdicts.
 fn running_score(results: Results, tested: Size) -> List<Run> {
-  score = starting_credibility + results.outcomes[..tested].sum(outcome => outcome.gain())
+  score = results.before + results.outcomes[..tested].sum(outcome => outcome.gain())
   [run("credibility {score}", staked)]
 }
 

@@ -14,7 +14,7 @@ import ./noise { Trials }
 import ./noise_chart
 import ./palette { accent, exciting, faint, plain, run, staked, strong, warning }
 import ./spectrum { Batch }
-import ./stakes { Venue, Verdict, confirming_sigma, inconclusive_sigma, starting_credibility }
+import ./stakes { Venue, Verdict, confirming_sigma, inconclusive_sigma }
 import ./truth { Fate, Truth, fate_of, truth_of }
 
 const least_columns = 80
@@ -87,7 +87,7 @@ spec fn is_batch_named(hunt: Hunt, batch: Batch, name: Str) -> Bool {
 }
 
 fn search_screen(edit app: App) {
-  header(app, "open", app.hunt.open, credibility_meter(app.hunt.unspent()))
+  header(app, "open", app.hunt.open, credibility_meter(app.hunt))
   plot(app, app.hunt.open)
   stake_list(app)
   if app.notice.is_empty() { venue_menu(app) } else { line([run(" {app.notice}", warning)]) }
@@ -165,10 +165,11 @@ fn header(app: App, batch_name: Str, batch: Batch, status: [Run]) {
   line(title + status)
 }
 
-fn credibility_meter(unspent: Int) -> List<Run> {
+fn credibility_meter(hunt: Hunt) -> List<Run> {
+  unspent = hunt.unspent()
   [
     run("●".repeat(unspent), staked),
-    run("○".repeat(starting_credibility - unspent), faint),
+    run("○".repeat(hunt.credibility - unspent), faint),
     run(" {unspent} left", staked),
   ]
 }

@@ -380,3 +380,25 @@ test "each steering key has alternatives that do the same" {
   after = first.press(usual)
   expect after != before and second.press(up.repeat(3) + other) == after
 }
+
+test "every score starts from the credibility that the hunt began with" {
+  var game = Game.new(4)
+  game.app.hunt = Hunt.new(4, 13)
+  expect game.press("?").contains("You have 13 credibility.")
+  expect game.press_on(3932, 3956, "\r3").contains("●●●●●●●○○○○○○ 7 left")
+  expect game.press("uy").contains("credibility 13")
+  expect game.press("\r").contains("credibility 20")
+  expect game.press("\r").contains("credibility 13 → 20")
+  expect game.press("v").contains("credibility 20")
+}
+
+test "a sixth claim is told that five is the most, unless it can't be afforded either" {
+  (credibility, notice) = each(
+    (10, "You have only 0 credibility left to stake."),
+    (12, "Five claims is the most in one hunt."),
+  )
+  var game = Game.new(4)
+  game.app.hunt = Hunt.new(4, credibility)
+  for low in 1000..=1400 by 100 { _ = game.press_on(low, low + 16, "1") }
+  expect game.press_on(3500, 3516, "1").contains(notice) and game.app.hunt.stakes.size == 5
+}
