@@ -50,7 +50,7 @@ pub fn show(edit app: App) {
   })
 
   ui.with_size((columns, rows) => {
-    if columns >= least_columns and rows >= least_rows { return current_screen(edit app) }
+    if columns >= least_columns and rows >= least_rows { return current_screen(edit app, columns) }
     ui.text(
       "The game needs {least_columns} columns and {least_rows} rows. Make the window larger, or press q to quit."
     )
@@ -59,7 +59,7 @@ pub fn show(edit app: App) {
   if is_typed('q') { ui.quit() }
 }
 
-fn current_screen(edit app: App) {
+fn current_screen(edit app: App, columns: Size) {
   // A plot shows the batch that its header names, and whose events the header counts.
   claim before plot(_, plotted) {
     last header(_, name, counted, _) returned _
@@ -69,9 +69,9 @@ fn current_screen(edit app: App) {
 
   match app.screen {
     :briefing => briefing_screen(edit app)
-    :search => search_screen(edit app)
+    :search => search_screen(edit app, columns)
     :confirmation => {
-      search_screen(edit app)
+      search_screen(edit app, columns)
       confirmation_dialog(edit app)
     }
     :suspense(index) => suspense_screen(edit app, index)
@@ -86,10 +86,11 @@ spec fn is_batch_named(hunt: Hunt, batch: Batch, name: Str) -> Bool {
   name == "sealed" and batch == hunt.sealed_batch()
 }
 
-fn search_screen(edit app: App) {
-  header(app, "open", app.hunt.open, credibility_meter(app.hunt))
+fn search_screen(edit app: App, columns: Size) {
+  room = columns - width_of(heading(app, "open", app.hunt.open))
+  header(app, "open", app.hunt.open, credibility_meter(app.hunt, room))
   plot(app, app.hunt.open)
-  stake_list(app)
+  stake_list(app, columns)
   if app.notice.is_empty() { venue_menu(app) } else { line([run(" {app.notice}", warning)]) }
   steering_keys()
   key_line([
@@ -126,23 +127,31 @@ fn venue_menu(app: App) {
   line(runs)
 }
 
-fn stake_list(app: App) {
+fn stake_list(app: App, columns: Size) {
   if app.hunt.stakes.is_empty() {
     return line([
       run(" No claims yet. Bracket a bump, and choose how loudly to announce it:", faint),
     ])
   }
 
+  dotted = stake_runs(app.hunt, cost => "●".repeat(cost))
+  line(if width_of(dotted) <= columns { dotted } else { stake_runs(app.hunt, cost => "●{cost}") })
+}
+
+fn stake_runs(hunt: Hunt, cost_text: fn(Int) -> Text) -> List<Run> {
   var runs = List<Run>()
-  for index, stake in app.hunt.stakes {
-    sigma = app.hunt.open_sigma(stake.bracket)
+  for index, stake in hunt.stakes {
+    sigma = hunt.open_sigma(stake.bracket)
     runs.push(run(" {letter(index)}", staked))
     runs.push(run(" {spectrum.lowest_mass + stake.bracket.middle()} {sigmas(sigma)}"))
-    runs.push(run("{"●".repeat(stake.venue.cost)} ", staked))
+    runs.push(run("{cost_text(stake.venue.cost)} ", staked))
   }
 
-  line(runs)
+  runs
 }
+
+// Each character that the game draws takes one column.
+fn width_of(runs: [Run]) -> Int { runs.sum(each => each.text.char_count()) }
 
 fn line(take runs: List<Run>) { ui.styled_text(runs, wraps: false) }
 
@@ -155,23 +164,28 @@ fn is_typed(char: Char) -> Bool { ui.is_pressed(:char(char)) }
 fn is_any_pressed(keys: [Key]) -> Bool { keys.any(key => ui.is_pressed(key)) }
 
 fn header(app: App, batch_name: Str, batch: Batch, status: [Run]) {
+  line(heading(app, batch_name, batch) + status)
+}
+
+fn heading(app: App, batch_name: Str, batch: Batch) -> List<Run> {
   total = batch.rebinned(app.lens.bin_width).sum()
-  title = [
+  [
     run(" Hunt {app.hunt.seed}", accent),
     run("  {batch_name} batch", strong),
     run("  {total.with_commas()} events, {app.lens.bin_width} GeV bins  ", faint),
   ]
-
-  line(title + status)
 }
 
-fn credibility_meter(hunt: Hunt) -> List<Run> {
+// Leaves out the dots if the meter would be wider than `room`.
+fn credibility_meter(hunt: Hunt, room: Int) -> List<Run> {
   unspent = hunt.unspent()
-  [
+  dotted = [
     run("●".repeat(unspent), staked),
     run("○".repeat(hunt.credibility - unspent), faint),
     run(" {unspent} left", staked),
   ]
+
+  if width_of(dotted) <= room { dotted } else { [run("{unspent} left", staked)] }
 }
 
 // Shows the chart, and under it the numbers for the bracket.

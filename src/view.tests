@@ -402,3 +402,18 @@ test "a sixth claim is told that five is the most, unless it can't be afforded e
   for low in 1000..=1400 by 100 { _ = game.press_on(low, low + 16, "1") }
   expect game.press_on(3500, 3516, "1").contains(notice) and game.app.hunt.stakes.size == 5
 }
+
+test "dots give way to numbers just where they wouldn't fit" {
+  (columns, meter, last_claim) = each(
+    (80, "bins  1 left", "σ●6"),
+    (88, "bins  1 left", "σ●6"),
+    (89, "bins  ●{"○".repeat(30)} 1 left", "σ●6"),
+    (93, "bins  ●{"○".repeat(30)} 1 left", "σ●6"),
+    (95, "bins  ●{"○".repeat(30)} 1 left", "σ●●●●●●"),
+  )
+  var game = Game.new(6, (columns, 24))
+  game.app.hunt = Hunt.new(6, 31)
+  for low in [288, 1116, 1572, 2000, 3000] { _ = game.press_on(low, low + 16, "3") }
+  lines = game.press("").lines()
+  expect lines[0].ends_with(meter) and lines[20].ends_with(last_claim)
+}
