@@ -1,0 +1,74 @@
+// A career's rules: five hunts in a row, each of which starts with what the last one left. This
+// module knows nothing about the screen or the disk.
+import ./hunt { Hunt, Outcome, Seed }
+import ./nature { Particle }
+import ./stakes { Credibility, Stake }
+
+pub const hunt_count = 5
+
+// A hunt that leaves less than this ends the career.
+pub const least_credibility = 2
+
+// A finished hunt's line in the record. `found` is out of `particles`.
+pub data Entry {
+  seed: Seed,
+  stakes: List<Stake>,
+  confirmed: Int,
+  found: Int,
+  particles: Int,
+  before: Credibility,
+  after: Credibility,
+}
+
+fn entry_for(hunt: Hunt) -> Entry {
+  results = hunt.results() else panic("the hunt has been unsealed")
+  Entry {
+    seed: hunt.seed,
+    stakes: hunt.stakes,
+    confirmed: results.outcomes.count(outcome => outcome.verdict == :confirmed),
+    found: results.nature.particles.count(particle => is_found(particle, results.outcomes)),
+    particles: results.nature.particles.size,
+    before: hunt.credibility,
+    after: results.credibility(),
+  }
+}
+
+fn is_found(particle: Particle, outcomes: [Outcome]) -> Bool {
+  outcomes.any(outcome => {
+    outcome.verdict == :confirmed and outcome.stake.bracket.holds(particle.center)
+  })
+}
+
+// The hunts before the current one, which the methods are given as `current`. That one only joins
+// them when the next begins.
+pub type Career { pub readonly first_hunt: Seed, pub readonly earlier: List<Entry> = [] }
+
+pub fn Career.new(first_hunt: Seed) -> Career { Career { first_hunt } }
+
+// Returns the current hunt's place in the career, from 1.
+pub fn Career.place(self) -> Int { @earlier.size + 1 }
+
+// Returns an entry for each hunt so far, once the current one is unsealed.
+pub fn Career.record(self, current: Hunt) -> List<Entry> { @earlier + [entry_for(current)] }
+
+pub fn Career.can_go_on(self, current: Hunt) -> Bool {
+  results = current.results() else return false
+  @place() < hunt_count and results.credibility() >= least_credibility
+}
+
+// Puts the current hunt in the record, and returns the next.
+pub fn Career.go_on(edit self, current: Hunt) -> Hunt {
+  require @can_go_on(current)
+
+  entry = entry_for(current)
+  @earlier.push(entry)
+  Hunt.new(current.seed +% 1, entry.after)
+}
+
+pub table ending(credibility: Credibility) -> Str {
+  0..=1   => "You leave physics for finance."
+  2..=10  => "Your contract is not renewed."
+  11..=29 => "You get tenure."
+  30..=49 => "You are offered a chair."
+  else    => "Stockholm is on the phone."
+}
