@@ -1,0 +1,53 @@
+// Keeps a career in a file, which other games may have open too.
+import file_changes { Snapshot }
+import io
+import json { Json }
+import ./career { Career }
+import ./hunt { Hunt, Seed }
+import ./progress { Progress }
+
+// `revision` changes with each save, so that a change shows even if it has since been undone.
+data Contents { revision: u32, progress: Progress }
+
+Contents is Json { is_saved = true }
+
+// The longest career takes under 2 KB. This keeps a file that was named by mistake out of memory.
+const max_bytes = 1 << 20
+
+// A game that's suspended in the middle of a save mustn't freeze this one for good.
+const longest_wait = 5s
+
+// `seen` is what this game last read or wrote, and `contents` is what that says.
+pub type CareerFile { path: Path, seen: Snapshot, contents: Contents, pub readonly career: Career }
+
+pub data Opened { file: CareerFile, current: Hunt, is_new: Bool }
+
+pub type Unusable = not_a_career | began_at(Seed)
+
+// Resumes the career in this file, or creates one if there's no file. It has to begin at the
+// `chosen` hunt, if there is one. Otherwise a new career begins at `random_hunt`.
+pub fn open(path: Path, chosen: Seed?, random_hunt: Seed) -> Opened {
+  is_new = not io.exists(path) and create(path, chosen else random_hunt)
+  saved = io.read(path, max_bytes)
+  contents = json.decode_saved<Contents>(saved) catch _ { fail Unusable.not_a_career }
+  (career, current) = contents.progress.replay() else fail Unusable.not_a_career
+  if chosen is some(seed) and seed != career.first_hunt {
+    fail Unusable.began_at(career.first_hunt)
+  }
+
+  file = CareerFile { path, seen: Snapshot { bytes: saved }, contents, career }
+  Opened { file, current, is_new }
+}
+
+// Returns false if another game has just created the file.
+fn create(path: Path, first_hunt: Seed) -> Bool {
+  progress = Progress { first_hunt, earlier: [], stakes: [], is_unsealed: false }
+  io.save_new(path, json.encode(Contents { revision: 0, progress }), longest_wait) catch e {
+    if e.reason is :exists { return false }
+
+    // A disk can report an error when the file is already in place.
+    if not io.exists(path) { fail e }
+  }
+
+  true
+}
