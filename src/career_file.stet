@@ -2,6 +2,7 @@
 import file_changes { Snapshot }
 import io
 import json { Json }
+import tasks
 import ./career { Career }
 import ./hunt { Hunt, Seed }
 import ./progress { Progress }
@@ -50,4 +51,27 @@ fn create(path: Path, first_hunt: Seed) -> Bool {
   }
 
   true
+}
+
+pub type Unsaved = failed | moved_on
+
+// Saves the career as it stands, unless the file has changed since this game last read or wrote it.
+pub fn CareerFile.save(edit self, take career: Career, current: Hunt) {
+  contents = Contents { revision: @contents.revision +% 1, progress: Progress.of(career, current) }
+  saved = json.encode(contents).into_bytes()
+  replace_file(@path, @seen, saved) catch e {
+    found = io.read(@path, max_bytes) catch _ { fail Unsaved.failed }
+    if @seen.bytes == found { fail Unsaved.failed }
+    if e.reason is :changed or found != saved { fail Unsaved.moved_on }
+
+    // The error came when the new file was already in place. Another game may have resumed from it
+    // and shown a sealed batch, so the change has to stand. This is a second try at syncing it.
+    replace_file(@path, Snapshot { bytes: saved }, saved) catch _ {}
+  }
+
+  self = CareerFile { path: @path, seen: Snapshot { bytes: saved }, contents, career }
+}
+
+fn replace_file(path: Path, seen: Snapshot, saved: [u8]) {
+  tasks.limit_waits(longest_wait, () => seen.replace_if_unchanged(path, saved))
 }

@@ -1,5 +1,6 @@
 import system { FakeDisk }
 import tasks
+import ./career { stake_on }
 
 with Fs, Disk, FileInfo, FileControl = FakeDisk.new()
 
@@ -72,4 +73,89 @@ test "games that start at the same time share one career" {
   games = simulate(only: [], () => tasks.map_index(3, index => open("career", none, Seed(index))))
   expect games.count(game => game.is_new) == 1
   expect games.all(game => game.current.seed == games[0].current.seed)
+}
+
+fn new_game() -> Opened { open("career", 4, 0) }
+
+fn Opened.save(edit self) { @file.save(@file.career, @current) }
+
+fn Opened.save_claim(edit self, low: Int) {
+  @current.stake(stake_on(low, low + 16, :seminar))
+  @save()
+}
+
+test "each save is there to be resumed" {
+  var game = new_game()
+  game.save_claim(1000)
+  game.save_claim(2000)
+  expect new_game().current.stakes == game.current.stakes
+}
+
+test "a game can't save over another's change, even the same one or one that was undone" {
+  var first = new_game(), second = new_game()
+  first.save_claim(1000)
+  if each(false, true) {
+    first.current.withdraw(0)
+    first.save()
+  }
+
+  before = copy Fs.files
+  expect second.save_claim(1000) fails Unsaved.moved_on
+  expect second.save() fails Unsaved.moved_on
+  expect Fs.files == before
+}
+
+test "a file that has vanished isn't made again, and can be saved once it's back" {
+  var game = new_game()
+  io.rename("career", "elsewhere")
+  expect game.save_claim(1000) fails Unsaved.failed
+  expect not Fs.files.has("career")
+  io.rename("elsewhere", "career")
+  game.save()
+}
+
+test "whichever call the disk fails, a save either lasts or changes nothing and can be tried again" {
+  var game = new_game()
+  game.current.unseal()
+  Fs.failing_calls = [each(0..40)]
+  game.save() catch e {
+    expect e == Unsaved.failed and not new_game().current.is_unsealed
+    game.save()
+  }
+
+  Fs.failing_calls = []
+  Disk.restart(each(0..4))
+  expect new_game().current.is_unsealed
+}
+
+test "on a disk that stops syncing, a save is reported just as the file has it" {
+  var game = new_game(), is_saved = true
+  game.current.unseal()
+  Fs.syncs_before_failure = each(0..3)
+  game.save() catch _ { is_saved = false }
+  expect new_game().current.is_unsealed == is_saved
+}
+
+test "a power cut during a save leaves a whole career, which has the change if that was reported" {
+  var game = new_game(), is_saved = true
+  game.current.unseal()
+  Disk.power_loss_after = each(0..10)
+  game.save() catch _ { is_saved = false }
+  Disk.restart(each(0..10))
+  resumed = new_game()
+  expect not resumed.is_new and (resumed.current.is_unsealed or not is_saved)
+}
+
+test "of several games that save at the same time, exactly one does" {
+  games = [new_game(), new_game(), new_game()]
+  problems = simulate(only: [], () => tasks.map_index(3, index => {
+    var game = copy games[index], problem: Unsaved? = none
+    game.current.stake(stake_on(1000 + index, 1016, :seminar)) catch _ { panic("it's legal") }
+    game.save() catch e { problem = e }
+    problem
+  }))
+
+  expect problems.count(problem => problem == :moved_on) == 2
+  winner = problems.find(none) else panic("one was saved")
+  expect new_game().current.stakes == [stake_on(1000 + winner, 1016, :seminar)]
 }
