@@ -1,4 +1,5 @@
 // The state of the interface, and what the player can do to it.
+import ./career_file { CareerFile, Opened, Unsaved }
 import ./figures { letter }
 import ./hunt { Hunt, Refusal, Results, Seed }
 import ./lens { Lens }
@@ -17,29 +18,69 @@ pub type Screen =
   | debriefing
   | review(shows_sealed: Bool)
 
-// `notice` says why the last key did nothing. The noise `trials` begin at unsealing.
+// `notice` says why the last key did nothing. The noise `trials` begin at unsealing. Only a
+// career has a `file`.
 pub data App {
   hunt: Hunt,
   lens: Lens,
   screen: Screen = :search,
   notice: Text = "",
   trials: Trials? = none,
+  file: CareerFile? = none,
 }
 
 pub fn App.new(seed: Seed) -> App { App { hunt: Hunt.new(seed), lens: Lens.new() } }
+
+// A new career opens on the rules, and a hunt that was unsealed skips its verdicts.
+pub fn App.resume(take opened: Opened) -> App {
+  var app = App { hunt: opened.current, lens: Lens.new(), file: opened.file }
+  if opened.is_new { app.screen = :briefing }
+  if app.hunt.results() is some(results) {
+    app.trials = Trials.new(results.nature, app.hunt.seed)
+    app.screen = :debriefing
+  }
+
+  app
+}
+
+// A hunt is changed on a copy, which takes its place here, once a career's file has it. Returns
+// false if it couldn't be saved.
+fn App.adopt(edit self, take changed: Hunt) -> Bool {
+  if edit @file is some(file) {
+    file.save(file.career, changed) catch problem {
+      @notice = notice_for(problem)
+      return false
+    }
+  }
+
+  @hunt = changed
+  true
+}
+
+table notice_for(problem: Unsaved) -> Str {
+  :failed   => "Couldn't save, so nothing has changed."
+  :moved_on => "Your career has moved on in another window. Quit and resume it."
+}
 
 pub fn App.stake(edit self, venue: Venue) {
   // What's claimed is the range on the screen, and only the hunt's rules can refuse it.
   claim Hunt.stake called
   claim before Hunt.stake(_, stake) { stake == Stake { bracket: (old @lens).bracket(), venue } }
 
-  @hunt.stake(Stake { bracket: @lens.bracket(), venue }) catch refusal { @explain(refusal) }
+  var changed = copy @hunt
+  changed.stake(Stake { bracket: @lens.bracket(), venue }) catch refusal {
+    return @explain(refusal)
+  }
+
+  _ = @adopt(changed)
 }
 
 // Withdraws the first stake that the bracket overlaps.
 pub fn App.withdraw(edit self) {
   if @hunt.find_overlap(@lens.bracket()) is some(index) {
-    @hunt.withdraw(index) catch refusal { @explain(refusal) }
+    var changed = copy @hunt
+    changed.withdraw(index) catch refusal { return @explain(refusal) }
+    _ = @adopt(changed)
   } else {
     @notice = "There's no claim in the bracket. Tab goes to one."
   }
@@ -73,14 +114,22 @@ pub fn App.visit_next(edit self) {
 }
 
 pub fn App.unseal(edit self) {
-  claim @hunt.is_unsealed and @hunt.stakes == (old @hunt).stakes
+  claim @hunt.stakes == (old @hunt).stakes
+  claim @hunt.is_unsealed or CareerFile.save failed
 
   // The noise has this hunt's own background.
-  claim @trials is some(trials)
-    and @hunt.results() is some(results)
-    and identical(trials.quiet.background, results.nature.background)
+  claim CareerFile.save failed
+    or (@trials is some(trials)
+      and @hunt.results() is some(results)
+      and identical(trials.quiet.background, results.nature.background))
 
-  @hunt.unseal()
+  var changed = copy @hunt
+  changed.unseal()
+  if not @adopt(changed) {
+    @screen = :search
+    return
+  }
+
   @trials = Trials.new(@results().nature, @hunt.seed)
   @test_stake(0)
 }

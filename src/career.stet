@@ -24,7 +24,7 @@ fn entry_for(hunt: Hunt) -> Entry {
   results = hunt.results() else panic("the hunt has been unsealed")
   Entry {
     seed: hunt.seed,
-    stakes: hunt.stakes,
+    stakes: copy hunt.stakes,
     confirmed: results.outcomes.count(outcome => outcome.verdict == :confirmed),
     found: results.nature.particles.count(particle => is_found(particle, results.outcomes)),
     particles: results.nature.particles.size,

@@ -1,4 +1,4 @@
-// bump [HUNT]
+// bump [--career FILE] [HUNT]
 //
 // Plays Hunt for the Bump on the terminal until the player quits.
 import cli
@@ -7,15 +7,17 @@ import screen_io { ScreenIo }
 import terminal
 import extra/term_ui as ui
 import ./app { App }
+import ./career_file { Unusable }
 import ./hunt { Seed }
 import ./view
 
 // Search a million collisions for a new particle, then test your claims on a sealed batch.
 data Options {
-  hunt: Seed?,  // the number of the hunt to play, instead of a random one
+  hunt: Seed?,        // the number of the hunt to play, instead of a random one
+  career: cli.File?,  // play a career of five hunts, which is saved in FILE and resumed from it
 }
 
-Options is cli.Cli { hunt as "HUNT" }
+Options is cli.Cli { hunt as "HUNT", career as "--career FILE" }
 
 // A hunt that's chosen at random has a number that's short enough to pass on to a friend.
 const random_hunts = 1_000_000
@@ -38,8 +40,19 @@ fn run_on_screen(edit app: App) -> ui.Ending {
 
 fn main() -> u8 {
   options = cli.read<Options>("bump") catch e { return cli.report(e) }
-  var app = App.new(options.hunt else Seed(Random.below(random_hunts)))
-  app.screen = :briefing
+  random_hunt = Seed(Random.below(random_hunts))
+  var app = if options.career is some(file) {
+    App.resume(career_file.open(file.path(), options.hunt, random_hunt) catch e {
+      return io.report(1, match e {
+        io.Error(error) => "bump: can't use {file}: {error.reason}"
+        Unusable(:not_a_career) => "bump: {file} isn't a whole, legal career"
+        Unusable(:began_at(first)) => "bump: the career in {file} began at hunt {first}"
+      })
+    })
+  } else {
+    App { ..App.new(options.hunt else random_hunt), screen: :briefing }
+  }
+
   ending = run_on_screen(edit app) catch e {
     return io.report(1, "bump: can't use the terminal: {e}")
   }

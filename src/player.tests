@@ -2,6 +2,8 @@
 import extra/term_ui as ui
 import extra/tui { Frame }
 import ./app { App }
+import ./career_file
+import ./spectrum { Bracket }
 import ./view
 
 pub const up = "\x1b[A"
@@ -17,6 +19,12 @@ pub fn Game.new(seed: u32, size: (Int, Int) = (80, 24)) -> Game {
   Game { app: App.new(seed), session: ui.Session.new(size) }
 }
 
+// Plays as `--career saves/career` would, with this hunt's number if there is one.
+pub fn Game.career(first_hunt: u32? = none, size: (Int, Int) = (80, 24)) -> Game {
+  opened = career_file.open("saves/career", first_hunt, 0)
+  Game { app: App.resume(opened), session: ui.Session.new(size) }
+}
+
 pub fn Game.frame(edit self) -> Frame {
   @session.render((edit provider) => with ui.View = edit provider { view.show(edit @app) })
 }
@@ -25,4 +33,10 @@ pub fn Game.frame(edit self) -> Frame {
 pub fn Game.press(edit self, keys: Str) -> Text {
   @session.send_keys(keys)
   @frame().text()
+}
+
+// Brackets these masses and presses a key. Returns the screen.
+pub fn Game.press_on(edit self, low: Int, high: Int, key: Str) -> Text {
+  @app.lens.aim_at(Bracket { start: low - 200, end: high - 200 })
+  @press(key)
 }

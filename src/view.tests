@@ -126,12 +126,6 @@ test "the debriefing names a particle that was missed, or says that there was no
   expect empty.press("uy").contains("There was no particle.")
 }
 
-// Brackets these masses and presses a key. Returns the screen.
-fn Game.press_on(edit self, low: Int, high: Int, key: Str) -> Text {
-  @app.lens.aim_at(spectrum.Bracket { start: low - 200, end: high - 200 })
-  @press(key)
-}
-
 // What a debriefing says: the final credibility, each claim's verdict and truth, and each
 // particle's mass and what became of it.
 data Summary { credibility: Int, claims: List<Text>, particles: List<Text> }
