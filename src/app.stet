@@ -17,6 +17,7 @@ pub type Screen =
   | verdict(index: Size)
   | debriefing
   | review(shows_sealed: Bool)
+  | record
 
 // `notice` says why the last key did nothing. The noise `trials` begin at unsealing. Only a
 // career has a `file`.
@@ -148,8 +149,22 @@ pub fn App.test_stake(edit self, index: Size) {
 
 pub fn App.start_next_hunt(edit self) {
   // The claims on `view.show` make an exception for this, so it has to keep the secrets itself.
-  claim Hunt.results never called
-  claim not @hunt.is_unsealed and @hunt.stakes.is_empty() and @trials is none
+  claim before Hunt.results(read) { read.seed == (old @hunt).seed }
+  claim identical(@hunt, old @hunt)
+    or (not @hunt.is_unsealed and @hunt.stakes.is_empty() and @trials is none)
 
-  self = App.new(@hunt.seed +% 1)
+  edit file = @file else {
+    self = App.new(@hunt.seed +% 1)
+    return
+  }
+
+  if not file.career.can_go_on(@hunt) { return }
+  var career = copy file.career
+  next = career.go_on(@hunt)
+  file.save(career, next) catch problem {
+    @notice = notice_for(problem)
+    return
+  }
+
+  self = App { hunt: next, lens: Lens.new(), file: @file }
 }

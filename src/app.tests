@@ -39,13 +39,17 @@ test "a loss can't be dodged by stopping the game while the collisions come in" 
   var game = new_career()
   _ = game.press_on(1000, 1016, "3q")
   game = Game.career()
-  screen = game.press("")
+  var screen = game.press("")
   expect screen.contains(" A 1008") and screen.contains(" 4 left")
 
   expect game.press("uy").contains("The sealed collisions are coming in…")
   for _ in 0..2 {
     expect resumed_screen().contains("debriefing  credibility 10 → 4")
   }
+
+  game = Game.career()
+  screen = game.press("n\r")
+  expect screen.contains("Hunt 5 (2 of 5)") and screen.contains("  ●●●● 4 left")
 }
 
 test "a second window can't claim or unseal once the first has moved on" {
@@ -68,4 +72,123 @@ test "while the folder is away no key has any effect, and then they work again" 
 
   io.rename("away", "saves")
   expect game.press("uy\r\r").contains("credibility 10 → 17")
+}
+
+// Each claim is its lower mass, its upper mass and its key. Returns the screen.
+fn Game.claim_all(edit self, claims: [(Int, Int, Str)]) -> Text {
+  for (low, high, key) in claims { _ = @press_on(low, high, key) }
+  @press("")
+}
+
+// Unseals, and goes through the verdicts and the debriefing to the record.
+fn Game.finish(edit self) -> Text { @press("uy" + "\r\r".repeat(@app.hunt.stakes.size) + "n") }
+
+// Returns the record's lines for its hunts, with single spaces.
+fn entries(screen: Str) -> List<Text> {
+  screen.lines().filter(text => text.contains(" → ")).map(text => text.words().list().join(" "))
+}
+
+fn hunt_6_claims(key: Str) -> List<(Int, Int, Str)> {
+  [288, 1116, 1572, 2000, 3000].map(low => (low, low + 16, key))
+}
+
+// Plays hunt 4, and makes the two claims of hunt 5.
+fn career_in_hunt_5() -> Game {
+  var game = new_career()
+  _ = game.press_on(3932, 3956, "3")
+  _ = game.finish()
+  _ = game.press("\r")
+  _ = game.claim_all([(2596, 2612, "3"), (3472, 3488, "3")])
+  game
+}
+
+test "a whole career ends in Stockholm, and resumes at its last debriefing" {
+  var game = career_in_hunt_5(), record = game.finish()
+  for claims in [
+    hunt_6_claims("3"),
+    [(4000, 4012, "2"), (1000, 1016, "1")],
+    [(1886, 1902, "1"), (4184, 4200, "1")],
+  ] {
+    expect not record.contains("Your career is over.") and record.contains("Enter next hunt")
+    _ = game.press("\r")
+    _ = game.claim_all(claims)
+    record = game.finish()
+  }
+
+  expect entries(record) == [
+    "4 1 1 1 of 1 10 → 17",
+    "5 2 2 2 of 2 17 → 31",
+    "6 5 3 3 of 3 31 → 40",
+    "7 2 1 1 of 2 40 → 44",
+    "8 2 2 2 of 2 44 → 52",
+  ]
+  expect record.contains("Stockholm is on the phone.") and not record.contains("Enter")
+
+  before = copy Fs.files
+  expect game.press("\r") == record and Fs.files == before
+
+  game = Game.career(each(some(4), none))
+  debriefing = game.press("")
+  expect debriefing.lines()[0] == " Hunt 8 (5 of 5)  debriefing  credibility 44 → 52"
+  expect game.press("n") == record and game.press("\x1b") == debriefing
+}
+
+test "the credibility that was won can all be staked, on five claims at most" {
+  var game = career_in_hunt_5()
+  expect game.press_on(1000, 1016, "3").contains("You have only 5 credibility left to stake.")
+  _ = game.finish()
+  _ = game.press("\r")
+  lines = game.claim_all(hunt_6_claims("3")).lines()
+  expect lines[0].contains("3 of 5") and lines[0].ends_with(" 1 left")
+  expect lines[20] == " A 296 4.0σ●6  B 1124 4.5σ●6  C 1580 6.1σ●6  D 2008 -0.8σ●6  E 3008 0.9σ●6"
+
+  _ = game.claim_all(hunt_6_claims("x"))
+  expect game.claim_all(hunt_6_claims("1")).contains(" 21 left")
+  expect game.press_on(3500, 3516, "1").contains("Five claims is the most in one hunt.")
+}
+
+test "a hunt that leaves nothing ends the career" {
+  var game = new_career()
+  _ = game.claim_all([(1000, 1016, "3"), (2000, 2016, "2")])
+  record = game.finish()
+  expect entries(record) == ["4 2 0 0 of 1 10 → 0"]
+  expect record.contains("You leave physics for finance.") and game.press("\r") == record
+}
+
+test "one that leaves 2 is followed by a hunt where only a seminar can be afforded" {
+  var game = new_career()
+  _ = game.claim_all([(1000, 1016, "3"), (2000, 2016, "1")])
+  expect entries(game.finish()) == ["4 2 0 0 of 1 10 → 2"]
+  expect game.press("\r").contains("Hunt 5 (2 of 5)")
+  expect game.press("2").contains("You have only 2 credibility left to stake.")
+  expect game.press("1").contains("○○ 0 left")
+}
+
+test "a claim that's confirmed on a particle's edge doesn't find it" {
+  var game = new_career(183)
+  _ = game.press_on(3898, 3906, "1")
+  expect entries(game.finish()) == ["183 1 1 0 of 3 10 → 14"]
+}
+
+test "a career with no claims goes on past the last hunt's number, and isn't renewed" {
+  var game = new_career(4_294_967_295)
+  record = game.press("uyn\r".repeat(5))
+  expect entries(record).map(entry => Text(entry.cut(' ').0)) == ["4294967295", "0", "1", "2", "3"]
+  expect entries(record).all(entry => entry.ends_with(" 10 → 10"))
+  expect record.contains("Your contract is not renewed.")
+}
+
+test "the next hunt doesn't start until that's saved, and starts only once" {
+  var first = new_career()
+  record = first.finish()
+  var second = Game.career()
+  io.rename("saves", "away")
+  expect first.press("\r").contains(unsaved)
+  expect first.press("z") == record
+  io.rename("away", "saves")
+  expect first.press("\r").contains("Hunt 5 (2 of 5)")
+
+  screen = second.press("n\r")
+  expect screen.contains(moved_on) and entries(screen) == entries(record)
+  expect resumed_screen().contains("Hunt 5 (2 of 5)  open batch")
 }

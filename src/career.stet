@@ -58,7 +58,7 @@ pub fn Career.can_go_on(self, current: Hunt) -> Bool {
 
 // Puts the current hunt in the record, and returns the next.
 pub fn Career.go_on(edit self, current: Hunt) -> Hunt {
-  require @can_go_on(current)
+  proved require @can_go_on(current)
 
   entry = entry_for(current)
   @earlier.push(entry)

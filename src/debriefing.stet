@@ -8,16 +8,17 @@ const trial_tick = 25ms
 
 fn debriefing_screen(edit app: App) {
   results = app.results()
+  is_career = app.file is not none
   edit trials = app.trials else panic("the trials begin at unsealing")
   if not trials.is_finished() and ui.every("trials", trial_tick) {
     for _ in 0..trials_per_tick { trials.run_one() }
   }
 
   line([
-    run(" Hunt {app.hunt.seed}", accent),
+    run(" Hunt {app.hunt.seed}{place_text(app.file)}", accent),
     run("  debriefing  ", strong),
     run("credibility {results.before} → {results.credibility()}", staked),
-    run("  {reputation(results.credibility())}"),
+    run(if is_career { "" } else { "  {reputation(results.credibility())}" }),
   ])
   ui.label("")
   outcome_table(app.hunt, results, trials)
@@ -25,8 +26,15 @@ fn debriefing_screen(edit app: App) {
   particle_list(app.hunt, results)
   ui.label("")
   noise_panel(app.hunt, trials)
-  key_line([("v", "view the data"), ("n", "next hunt"), ("q", "quit")])
-  if is_typed('n') { app.start_next_hunt() }
+  key_line([
+    ("v", "view the data"),
+    ("n", if is_career { "your record" } else { "next hunt" }),
+    ("q", "quit"),
+  ])
+  if is_typed('n') {
+    if is_career { app.screen = :record } else { app.start_next_hunt() }
+  }
+
   if is_typed('v') { app.screen = :review(true) }
 }
 

@@ -1,10 +1,12 @@
 // What the screen shows, and what each key does.
-part briefing, verdicts, debriefing
+part briefing, verdicts, debriefing, record
 
 import extra/term_ui as ui
 import extra/tui { Key, Run, Style }
 import ./app { App }
 import ./background
+import ./career { Entry }
+import ./career_file { CareerFile }
 import ./chart
 import ./figures { letter, rounded, sigmas, signed }
 import ./hunt { Hunt, Outcome, Results }
@@ -32,7 +34,7 @@ pub fn show(edit app: App) {
 
   // The secrets follow from the hunt's number, but nothing works them out again.
   claim never uses nature.Nature.invent except [App.start_next_hunt]
-  claim before App.start_next_hunt(_) { (old app).screen == :debriefing }
+  claim before App.start_next_hunt(_) { (old app).screen is :debriefing | :record }
 
   // Claims and noise come only from the functions that are proved to make the right ones.
   claim never uses Hunt.stake except [App.stake]
@@ -78,6 +80,7 @@ fn current_screen(edit app: App, columns: Size) {
     :verdict(index) => verdict_screen(edit app, index)
     :debriefing => debriefing_screen(edit app)
     :review(shows_sealed) => review_screen(edit app, shows_sealed)
+    :record => record_screen(edit app)
   }
 }
 
@@ -169,11 +172,18 @@ fn header(app: App, batch_name: Str, batch: Batch, status: [Run]) {
 
 fn heading(app: App, batch_name: Str, batch: Batch) -> List<Run> {
   total = batch.rebinned(app.lens.bin_width).sum()
+
+  // Beside a running score, there isn't always room for the hunt's place in a career.
+  place = if app.hunt.is_unsealed { "" } else { place_text(app.file) }
   [
-    run(" Hunt {app.hunt.seed}", accent),
+    run(" Hunt {app.hunt.seed}{place}", accent),
     run("  {batch_name} batch", strong),
     run("  {total.with_commas()} events, {app.lens.bin_width} GeV bins  ", faint),
   ]
+}
+
+fn place_text(file: CareerFile?) -> Text {
+  if file is some(kept) { " ({kept.career.place()} of {career.hunt_count})" } else { "" }
 }
 
 // Leaves out the dots if the meter would be wider than `room`.

@@ -1,0 +1,35 @@
+// A career's record: a line for each finished hunt, and then the way on, or the ending.
+part of view
+
+fn record_screen(edit app: App) {
+  file = app.file else panic("only a career has a record")
+  can_go_on = file.career.can_go_on(app.hunt)
+  credibility = app.results().credibility()
+  line([run(" Your record", accent)])
+  ui.label("")
+  ui.label("       hunt  claims made  confirmed  particles found  credibility", style: faint)
+  for entry in file.career.record(app.hunt) { entry_line(entry) }
+  ui.label("")
+  if can_go_on {
+    ui.label(" You take {credibility} credibility to the next hunt.")
+  } else {
+    line([run(" Your career is over. "), run(career.ending(credibility), exciting)])
+  }
+
+  ui.spacer()
+  line([run(" {app.notice}", warning)])
+  keys: List<(Str, Str)> = [("Enter", "next hunt"), ("Esc", "debriefing"), ("q", "quit")]
+  key_line(if can_go_on { keys } else { keys[1..] })
+  if ui.is_pressed(:enter) { app.start_next_hunt() }
+  if ui.is_pressed(:escape) { app.screen = :debriefing }
+}
+
+fn entry_line(entry: Entry) {
+  line([
+    run("{entry.seed}".pad_start(11), accent),
+    run("{entry.stakes.size}".pad_start(13)),
+    run("{entry.confirmed}".pad_start(11)),
+    run("{entry.found} of {entry.particles}".pad_start(17)),
+    run("{"{entry.before}".pad_start(7)} → {entry.after}", staked),
+  ])
+}
