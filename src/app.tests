@@ -1,7 +1,7 @@
 // Plays careers through their screens, on a fake disk.
 import io
 import system { FakeDisk }
-import ./player { Game }
+import ./player { Game, end, left, up }
 
 fn disk_with_folder() -> FakeDisk {
   var disk = FakeDisk.new()
@@ -191,4 +191,34 @@ test "the next hunt doesn't start until that's saved, and starts only once" {
   screen = second.press("n\r")
   expect screen.contains(moved_on) and entries(screen) == entries(record)
   expect resumed_screen().contains("Hunt 5 (2 of 5)  open batch")
+}
+
+test "the rules explain careers only in one" {
+  var single = Game.new(4), game = Game.career(4)
+  expect not single.press("?").lower_ascii().contains("career")
+  expect game.press("").words().list().join(" ").contains("follows you through five hunts")
+}
+
+// Nobody can start a hunt with more than 150, which takes twenty confirmed press conferences.
+test "every screen fits 80 by 24, whatever the credibility, the claims and the hunt's number" {
+  set_time_limit(120s)
+  (credibility, key) = each((2, "1"), (3, "1"), (10, "1"), (22, "2"), (31, "3"), (150, "3"))
+  var game = new_career(4_294_967_291)
+  _ = game.press("uyn\r".repeat(4))
+  game.app.hunt = Hunt.new(4_294_967_295, credibility)
+  var screens: List<Text> = [game.press("?"), game.press("\r")]
+  expect screens[0].contains("resume it later.") and screens[1].contains("(5 of 5)")
+
+  // Each claim is on a dip, whose minus sign makes it longer.
+  _ = game.press(up.repeat(2) + end)
+  while game.app.hunt.stakes.size < 5 and game.app.hunt.unspent() >= 2 {
+    if game.app.hunt.open_sigma(game.app.lens.bracket()) < -5 { screens.push(game.press(key)) }
+    _ = game.press(left)
+  }
+
+  screens.push(game.press("u"))
+  screens.push(game.press("y"))
+  while game.app.screen != :debriefing { screens.push(game.press("\r")) }
+  for keys in ["v", "vn"] { screens.push(game.press(keys)) }
+  for screen in screens { expect not screen.replace("coming in…", "").contains("…") }
 }

@@ -2,6 +2,8 @@
 part of view
 
 fn briefing_screen(edit app: App) {
+  // A career's rules take the place of two blank lines, so that they fit the smallest screen.
+  is_career = app.file is not none
   ui.column(padding: (2, 0), () => {
     line([
       run("HUNT FOR THE BUMP", accent),
@@ -9,7 +11,7 @@ fn briefing_screen(edit app: App) {
       run("▅▇▅", exciting),
       run("▃▂▂▁▁▁", Style { color: palette.blue }),
     ])
-    ui.label("")
+    if not is_career { ui.label("") }
     ui.text(
       "You have a million collisions, plotted by mass. A new particle would show as a bump above the smooth background. There may be up to three, or none. Most bumps are chance. A second million collisions is sealed in the vault."
     )
@@ -25,7 +27,7 @@ fn briefing_screen(edit app: App) {
       "3 Unseal",
       "Press u to lock your claims and test those exact ranges on the sealed batch. Nothing else counts.",
     )
-    ui.label("")
+    if not is_career { ui.label("") }
     payout(
       "{sigmas(confirming_sigma)} or more",
       :confirmed,
@@ -33,6 +35,12 @@ fn briefing_screen(edit app: App) {
     )
     payout("{sigmas(inconclusive_sigma)} or more", :inconclusive, "you keep your stake")
     payout("less", :refuted, "you lose your stake")
+    if is_career {
+      step(
+        "4 Career",
+        "Your credibility follows you through five hunts, with five claims at most in each. Fall under {career.least_credibility}, and your career ends early. It's saved as you play, so you can quit and resume it later.",
+      )
+    }
   })
 
   ui.spacer()
