@@ -29,7 +29,7 @@ pub type Unusable = not_a_career | began_at(Seed)
 // `chosen` hunt, if there is one. Otherwise a new career begins at `random_hunt`.
 pub fn open(path: Path, chosen: Seed?, random_hunt: Seed) -> Opened {
   is_new = not io.exists(path) and create(path, chosen else random_hunt)
-  saved = io.read(path, max_bytes)
+  saved = read_file(path)
   contents = json.decode_saved<Contents>(saved) catch _ { fail Unusable.not_a_career }
   (career, current) = contents.progress.replay() else fail Unusable.not_a_career
   if chosen is some(seed) and seed != career.first_hunt {
@@ -38,6 +38,12 @@ pub fn open(path: Path, chosen: Seed?, random_hunt: Seed) -> Opened {
 
   file = CareerFile { path, seen: Snapshot { bytes: saved }, contents, career }
   Opened { file, current, is_new }
+}
+
+fn read_file(path: Path) -> List<u8> {
+  // Reading a pipe or a terminal would wait for good.
+  if io.stat(path) is some(found) and found.kind != :file { fail io.error(path, :not_file) }
+  io.read(path, max_bytes)
 }
 
 // Returns false if another game has just created the file.
@@ -60,7 +66,7 @@ pub fn CareerFile.save(edit self, take career: Career, current: Hunt) {
   contents = Contents { revision: @contents.revision +% 1, progress: Progress.of(career, current) }
   saved = json.encode(contents).into_bytes()
   replace_file(@path, @seen, saved) catch e {
-    found = io.read(@path, max_bytes) catch _ { fail Unsaved.failed }
+    found = read_file(@path) catch _ { fail Unsaved.failed }
     if @seen.bytes == found { fail Unsaved.failed }
     if e.reason is :changed or found != saved { fail Unsaved.moved_on }
 

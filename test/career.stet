@@ -1,0 +1,74 @@
+// Plays a career in the built program, PROGRAM, for what a fake disk can't show: a real kill, two
+// real processes, and the program's limits on files. The rules are tested in src/app.tests.
+import exec { any_argument }
+import io
+import tasks
+import extra/tui
+
+// One run of the game. `screen` is a terminal emulator, which plays its output.
+type Window { child: exec.Child, screen: tui.Pane }
+
+fn career_in(file: Str) -> exec.Command {
+  program = Env.get("PROGRAM") else panic("PROGRAM isn't set")
+  "env {any_argument(program)} --career={any_argument(file)} 4"
+}
+
+// Opens the career, and waits for the screen to show `text`.
+fn Window.open(text: Str) -> Window {
+  options = exec.Start {
+    input: :terminal,
+    output: :terminal,
+    rows: 24,
+    columns: 80,
+    input_permit: exec.any_input(),
+  }
+
+  :started(child) = exec.start(career_in("saves/mine"), options) else panic("it didn't start")
+  var window = Window { child, screen: tui.Pane.new(80, 24, 0) }
+  window.press("", text)
+  window
+}
+
+// Types the keys, and waits for the screen to show `text`.
+fn Window.press(edit self, keys: Str, text: Str) {
+  terminal = Exec.stream(@child, :input) else panic("it has no terminal")
+  terminal.add(keys.bytes)
+  while not @screen.frame(0).text().contains(text) {
+    output = tasks.limit_waits(20s, () => terminal.next()) catch _ { none }
+    _ = @screen.push(output else panic("it didn't show {text}, but {@screen.frame(0).text()}"))
+  }
+}
+
+fn Window.kill(take self) {
+  _ = Exec.signal(@child, :kill, false)
+  _ = exec.wait_for_end(@child)
+}
+
+fn main() {
+  io.make_folders("saves")
+  var first = Window.open("4 Career"), second = Window.open("(1 of 5)")
+  first.press("\r3", " 4 left")
+
+  io.rename("saves", "away")
+  first.press("uy", "Couldn't save, so nothing has changed.")
+  io.rename("away", "saves")
+  first.press("uy", "The sealed collisions are coming in…")
+  first.kill()
+
+  second.press("uy", "Your career has moved on in another window.")
+  second.kill()
+
+  var resumed = Window.open("credibility 10 → 4")
+  resumed.press("n\r", "(2 of 5)")
+  resumed.press("", "●●●● 4 left")
+  resumed.press("uyn\r".repeat(4), "Your contract is not renewed.")
+  resumed.kill()
+
+  _ = exec.run("mkfifo pipe")
+  for name in ["pipe", "saves", "nowhere/mine"] {
+    refused = exec.run(career_in(name), timeout: 20s)
+    if refused.status is not :exited(1) or not refused.error.contains(name) {
+      panic("it didn't refuse {name}")
+    }
+  }
+}
