@@ -32,8 +32,24 @@ pub data App {
 
 pub fn App.new(seed: Seed) -> App { App { hunt: Hunt.new(seed), lens: Lens.new() } }
 
+// In a career, the file has all that the screens are about to show.
+pub spec fn App.is_saved(self) -> Bool {
+  if @file is some(file) { file.holds(@hunt) } else { true }
+}
+
+// A career goes on being saved, and no hunt that was unsealed is dropped or has its claims changed.
+pub spec fn App.keeps_career_of(self, earlier: App) -> Bool {
+  was = earlier.file else return @file is none
+  @is_saved() and @file is some(now) and now.progress().keeps_locked(was.progress())
+}
+
 // A new career opens on the rules, and a hunt that was unsealed skips its verdicts.
 pub fn App.resume(take opened: Opened) -> App {
+  claim identical(result.hunt, opened.current) and identical(result.file, some(opened.file))
+  claim if result.hunt.results() is some(results) {
+    result.trials is some(trials) and identical(trials.quiet.background, results.nature.background)
+  }
+
   var app = App { hunt: opened.current, lens: Lens.new(), file: opened.file }
   if opened.is_new { app.screen = :briefing }
   if app.hunt.results() is some(results) {
@@ -47,6 +63,9 @@ pub fn App.resume(take opened: Opened) -> App {
 // A hunt is changed on a copy, which takes its place here, once a career's file has it. Returns
 // false if it couldn't be saved.
 fn App.adopt(edit self, take changed: Hunt) -> Bool {
+  claim result == CareerFile.save never failed
+  claim identical(@hunt, if result { changed } else { old @hunt })
+
   if edit @file is some(file) {
     file.save(file.career, changed) catch problem {
       @notice = notice_for(problem)
@@ -64,9 +83,17 @@ table notice_for(problem: Unsaved) -> Str {
 }
 
 pub fn App.stake(edit self, venue: Venue) {
+  claim @hunt.continues(old @hunt)
+  claim if (old self).is_saved() { @keeps_career_of(old self) }
+
   // What's claimed is the range on the screen, and only the hunt's rules can refuse it.
   claim Hunt.stake called
   claim before Hunt.stake(_, stake) { stake == Stake { bracket: (old @lens).bracket(), venue } }
+  claim if Hunt.stake failed or CareerFile.save failed {
+    @hunt.stakes == (old @hunt).stakes
+  } else {
+    @hunt.stakes == (old @hunt).stakes + [Stake { bracket: (old @lens).bracket(), venue }]
+  }
 
   var changed = copy @hunt
   changed.stake(Stake { bracket: @lens.bracket(), venue }) catch refusal {
@@ -78,6 +105,9 @@ pub fn App.stake(edit self, venue: Venue) {
 
 // Withdraws the first stake that the bracket overlaps.
 pub fn App.withdraw(edit self) {
+  claim @hunt.continues(old @hunt)
+  claim if (old self).is_saved() { @keeps_career_of(old self) }
+
   if @hunt.find_overlap(@lens.bracket()) is some(index) {
     var changed = copy @hunt
     changed.withdraw(index) catch refusal { return @explain(refusal) }
@@ -115,6 +145,8 @@ pub fn App.visit_next(edit self) {
 }
 
 pub fn App.unseal(edit self) {
+  claim @hunt.continues(old @hunt)
+  claim if (old self).is_saved() { @keeps_career_of(old self) }
   claim @hunt.stakes == (old @hunt).stakes
   claim @hunt.is_unsealed or CareerFile.save failed
 
@@ -148,10 +180,21 @@ pub fn App.test_stake(edit self, index: Size) {
 }
 
 pub fn App.start_next_hunt(edit self) {
+  claim if (old self).is_saved() { @keeps_career_of(old self) }
+
   // The claims on `view.show` make an exception for this, so it has to keep the secrets itself.
-  claim before Hunt.results(read) { read.seed == (old @hunt).seed }
-  claim identical(@hunt, old @hunt)
-    or (not @hunt.is_unsealed and @hunt.stakes.is_empty() and @trials is none)
+  claim before Hunt.results(read) { identical(read, old @hunt) }
+  claim if CareerFile.save failed
+      or (old @file is some(kept) and not kept.career.can_go_on(old @hunt)) {
+    identical(@hunt, old @hunt)
+  } else {
+    not @hunt.is_unsealed and @hunt.stakes.is_empty() and @trials is none
+  }
+
+  // A career's next hunt starts with exactly what this one left.
+  claim if old @file is not none and not identical(@hunt, old @hunt) {
+    (old @hunt).results() is some(results) and @hunt.credibility == results.credibility()
+  }
 
   edit file = @file else {
     self = App.new(@hunt.seed +% 1)

@@ -42,8 +42,15 @@ fn is_found(particle: Particle, outcomes: [Outcome]) -> Bool {
 // The hunts before the current one, which the methods are given as `current`. That one only joins
 // them when the next begins.
 pub type Career { pub readonly first_hunt: Seed, pub readonly earlier: List<Entry> = [] }
+  claim @earlier.size < 5
 
 pub fn Career.new(first_hunt: Seed) -> Career { Career { first_hunt } }
+
+// The first hunt starts with 10, and each other has the next number and what the last one left.
+pub spec fn Career.is_at(self, current: Hunt) -> Bool {
+  last = @earlier.last() else return current.seed == @first_hunt and current.credibility == 10
+  current.seed == last.seed +% 1 and current.credibility == last.after
+}
 
 // Returns the current hunt's place in the career, from 1.
 pub fn Career.place(self) -> Int { @earlier.size + 1 }
@@ -52,6 +59,9 @@ pub fn Career.place(self) -> Int { @earlier.size + 1 }
 pub fn Career.record(self, current: Hunt) -> List<Entry> { @earlier + [entry_for(current)] }
 
 pub fn Career.can_go_on(self, current: Hunt) -> Bool {
+  claim result
+    == (@earlier.size < 4 and current.results() is some(final) and final.credibility() >= 2)
+
   results = current.results() else return false
   @place() < hunt_count and results.credibility() >= least_credibility
 }
@@ -59,6 +69,16 @@ pub fn Career.can_go_on(self, current: Hunt) -> Bool {
 // Puts the current hunt in the record, and returns the next.
 pub fn Career.go_on(edit self, current: Hunt) -> Hunt {
   proved require @can_go_on(current)
+
+  claim @is_at(result) and result.stakes.is_empty() and not result.is_unsealed
+  claim current.results() is some(final) and result.credibility == final.credibility()
+
+  // The hunt counts once, with the claims that were locked.
+  claim @first_hunt == old @first_hunt
+  claim @earlier.last() is some(last)
+    and @earlier == old @earlier + [last]
+    and (last.seed, last.before) == (current.seed, current.credibility)
+    and last.stakes == current.stakes
 
   entry = entry_for(current)
   @earlier.push(entry)

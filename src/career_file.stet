@@ -21,6 +21,13 @@ const longest_wait = 5s
 // `seen` is what this game last read or wrote, and `contents` is what that says.
 pub type CareerFile { path: Path, seen: Snapshot, contents: Contents, pub readonly career: Career }
 
+pub spec fn CareerFile.progress(self) -> Progress { @contents.progress }
+
+// The file has this hunt just as it stands, and it's the one that the career has reached.
+pub spec fn CareerFile.holds(self, current: Hunt) -> Bool {
+  @contents.progress.describes(@career, current) and @career.is_at(current)
+}
+
 pub data Opened { file: CareerFile, current: Hunt, is_new: Bool }
 
 pub type Unusable = not_a_career | began_at(Seed)
@@ -28,6 +35,11 @@ pub type Unusable = not_a_career | began_at(Seed)
 // Resumes the career in this file, or creates one if there's no file. It has to begin at the
 // `chosen` hunt, if there is one. Otherwise a new career begins at `random_hunt`.
 pub fn open(path: Path, chosen: Seed?, random_hunt: Seed) -> Opened {
+  claim if succeeds { result.file.holds(result.current) }
+
+  // Nothing that's already there is written to.
+  claim never uses files except [files.read, io.save_new]
+
   is_new = not io.exists(path) and create(path, chosen else random_hunt)
   saved = read_file(path)
   contents = json.decode_saved<Contents>(saved) catch _ { fail Unusable.not_a_career }
@@ -63,6 +75,21 @@ pub type Unsaved = failed | moved_on
 
 // Saves the career as it stands, unless the file has changed since this game last read or wrote it.
 pub fn CareerFile.save(edit self, take career: Career, current: Hunt) {
+  claim if fails { identical(self, old self) }
+  claim if succeeds { @career == career and @progress().describes(career, current) }
+
+  // It succeeds only if it has written what it now remembers, or has read that back.
+  claim if succeeds {
+    @seen.bytes is some(kept)
+      and kept == json.encode(@contents).bytes
+      and (Snapshot.replace_if_unchanged(data: kept) returned _ or read_file returned kept)
+  }
+
+  // It never writes over anything but what this game last saw, or what it's writing.
+  claim before Snapshot.replace_if_unchanged(expected, _, written) {
+    expected.bytes == (old @seen).bytes or expected.bytes == written
+  }
+
   contents = Contents { revision: @contents.revision +% 1, progress: Progress.of(career, current) }
   saved = json.encode(contents).into_bytes()
   replace_file(@path, @seen, saved) catch e {

@@ -48,6 +48,12 @@ pub spec fn have_same_data(a: Hunt, b: Hunt) -> Bool {
     and identical(a.nature, b.nature)
 }
 
+// This is `was` at a later time: it has the same data, and any claims that were locked.
+pub spec fn Hunt.continues(self, was: Hunt) -> Bool {
+  have_same_data(self, was)
+    and if was.is_unsealed { @is_unsealed and @stakes == was.stakes } else { true }
+}
+
 pub spec fn Hunt.sealed_batch(self) -> Batch { @sealed }
 
 spec fn are_apart(a: Bracket, b: Bracket) -> Bool { b.start - a.end >= 32 or a.start - b.end >= 32 }
@@ -201,6 +207,16 @@ pub proof fn only_sealed_batch_is_scored(a: Hunt, b: Hunt) {
 
   claim if a.results() is some(first) and b.results() is some(second) {
     identical(first.outcomes, second.outcomes)
+  }
+}
+
+// Nor has credibility, since a hunt's batches follow from its number alone. So the same claims get
+// the same verdicts in a career as in a single hunt.
+pub proof fn credibility_changes_no_data(seed: Seed, credibility: Credibility) {
+  claim if Hunt.new(seed) returns single {
+    if Hunt.new(seed, credibility) returns in_career {
+      in_career.open == single.open and in_career.sealed == single.sealed
+    }
   }
 }
 

@@ -11,6 +11,9 @@ import ./career_file { Unusable }
 import ./hunt { Seed }
 import ./view
 
+// The only ways to write a file are to make a new one, and to save a career.
+claim never uses files except [files.read, career_file.open, career_file.CareerFile.save]
+
 // Search a million collisions for a new particle, then test your claims on a sealed batch.
 data Options {
   hunt: Seed?,        // the number of the hunt to play, instead of a random one

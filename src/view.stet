@@ -46,6 +46,9 @@ pub fn show(edit app: App) {
     or not (old app).hunt.is_unsealed
     or (app.hunt.is_unsealed and app.hunt.stakes == (old app).hunt.stakes)
 
+  // Each change to a career is saved before it's shown, and none takes back an unsealing.
+  claim if (old app).is_saved() { app.keeps_career_of(old app) }
+
   ui.intercept_keys(_ => {
     app.notice.clear()
     false
@@ -62,6 +65,9 @@ pub fn show(edit app: App) {
 }
 
 fn current_screen(edit app: App, columns: Size) {
+  claim App.start_next_hunt called or app.hunt.continues((old app).hunt)
+  claim if (old app).is_saved() { app.keeps_career_of(old app) }
+
   // A plot shows the batch that its header names, and whose events the header counts.
   claim before plot(_, plotted) {
     last header(_, name, counted, _) returned _
@@ -90,6 +96,9 @@ spec fn is_batch_named(hunt: Hunt, batch: Batch, name: Str) -> Bool {
 }
 
 fn search_screen(edit app: App, columns: Size) {
+  claim app.hunt.continues((old app).hunt)
+  claim if (old app).is_saved() { app.keeps_career_of(old app) }
+
   room = columns - width_of(heading(app, "open", app.hunt.open))
   header(app, "open", app.hunt.open, credibility_meter(app.hunt, room))
   plot(app, app.hunt.open)
