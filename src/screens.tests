@@ -1,7 +1,9 @@
 // Plays whole hunts beside a plain model, which says what batch each screen has to show, and what
 // every number on it has to be. It takes `measure` and the drawing of a chart from the real code,
 // since those have tests of their own, but it chooses all of their arguments itself.
+import io
 import random
+import system { FakeDisk }
 import extra/tui { Frame, Run }
 import ./background { Measurement, Tenths }
 import ./chart
@@ -27,7 +29,8 @@ data Claim { bracket: Bracket, bet: Bet }
 
 const letters = ["A", "B", "C", "D", "E"]
 
-// The batches and the truth are copied before the first key, and never change.
+// The batches and the truth are copied before the first key, and never change. `place` is the
+// hunt's place in a career, if it's in one.
 type Model {
   game: Game,
   seed: u32,
@@ -36,6 +39,8 @@ type Model {
   truth: Nature,
   lens: Lens,
   claims: List<Claim> = [],
+  credibility: Int = 10,
+  place: Int? = none,
 }
 
 fn Model.new(game: Game) -> Model {
@@ -52,7 +57,11 @@ fn Model.new(game: Game) -> Model {
 
 fn Model.brackets(self) -> List<Bracket> { @claims.map(each => each.bracket) }
 
-fn Model.unspent(self) -> Int { 10 - @claims.sum(each => each.bet.cost) }
+fn Model.unspent(self) -> Int { @credibility - @claims.sum(each => each.bet.cost) }
+
+fn Model.title(self) -> Text {
+  if @place is some(place) { "Hunt {@seed} ({place} of 5)" } else { "Hunt {@seed}" }
+}
 
 fn Model.batch(self, side: Side) -> Batch {
   if side == :open { @open } else { @sealed }
@@ -84,6 +93,7 @@ fn Model.refusal(self, bracket: Bracket, bet: Bet) -> Text? {
     return "You have only {@unspent()} credibility left to stake."
   }
 
+  if @claims.size == 5 { return "Five claims is the most in one hunt." }
   none
 }
 
@@ -92,13 +102,22 @@ fn masses(bracket: Bracket) -> Text { "{200 + bracket.start}–{200 + bracket.en
 // Returns a row's text with single spaces, so that the model needn't know the layout.
 fn words_of(row: [Run]) -> Text { row.map(run => run.text).join("").words().list().join(" ") }
 
+fn Model.header(self, title: Str, side: Side, status: Str) -> Text {
+  "{title} {side.name} batch 1,000,000 events, {@lens.bin_width} GeV bins {status}"
+}
+
 // Checks the header, the chart and the readout, and returns the lines under them.
-fn Model.expect_plot(edit self, side: Side, status: Str, peaks: [Bracket] = []) -> List<Text> {
+fn Model.expect_plot(
+  edit self,
+  side: Side,
+  status: Str,
+  peaks: [Bracket] = [],
+  is_search: Bool = false,
+) -> List<Text> {
   frame = @game.frame()
   rows = frame.runs()
   lines = rows.map(row => words_of(row))
-  expect lines[0]
-    == "Hunt {@seed} {side.name} batch 1,000,000 events, {@lens.bin_width} GeV bins {status}"
+  expect lines[0] == @header(if is_search { @title() } else { "Hunt {@seed}" }, side, status)
 
   readout = lines.find_where(line => line.contains(" GeV seen ")) else panic("there's no readout")
   var plot = Frame.new((frame.columns, readout - 1))
@@ -172,17 +191,22 @@ fn Model.search(edit self, step: Step) {
     }
   }
 
-  meter = "{"●".repeat(@unspent())}{"○".repeat(10 - @unspent())} {@unspent()} left"
-  lines = @expect_plot(:open, meter)
+  // The header has four more spaces on the screen, and each claim two.
+  columns = @game.frame().columns
+  dotted = "{"●".repeat(@unspent())}{"○".repeat(@credibility - @unspent())} {@unspent()} left"
+  has_room = @header(@title(), :open, dotted).char_count() + 4 <= columns
+  lines = @expect_plot(:open, if has_room { dotted } else { "{@unspent()} left" }, is_search: true)
   if notice is some(text) { expect lines[1] == text }
 
-  var listed = List<Text>()
+  var listed = List<Text>(), numbered = List<Text>()
   for index, each in @claims {
     middle = 200 + (each.bracket.start + each.bracket.end) / 2
     sigma = @measure(:open, each.bracket).sigma
     listed.push("{letters[index]} {middle} {sigmas(sigma)}{"●".repeat(each.bet.cost)}")
+    numbered.push("{letters[index]} {middle} {sigmas(sigma)}●{each.bet.cost}")
   }
 
+  if listed.sum(text => text.char_count() + 2) > columns { listed = numbered }
   expect if listed.is_empty() {
     lines[0].starts_with("No claims yet.")
   } else {
@@ -208,7 +232,7 @@ const late_keys = "1x2L3+]u"
 // Unseals and watches each claim's test. Returns the credibility that's left.
 fn Model.hear_verdicts(edit self) -> Int {
   _ = @game.press("uy")
-  var credibility = 10
+  var credibility = @credibility
   for index, each in copy @claims {
     @lens.aim_at(each.bracket)
     announced = sigmas(@measure(:open, each.bracket).sigma)
@@ -318,7 +342,8 @@ fn Model.read_debriefing(edit self, credibility: Int) {
   frame = @game.frame()
   rows = frame.runs()
   lines = rows.map(row => words_of(row))
-  expect lines[0].starts_with("Hunt {@seed} debriefing credibility 10 → {credibility} ")
+  score = "{@title()} debriefing credibility {@credibility} → {credibility}"
+  expect if @place is none { lines[0].starts_with("{score} ") } else { lines[0] == score }
 
   best_bumps = @best_bumps(10)
   expect @game.app.trials?.best_bumps == best_bumps
@@ -481,4 +506,62 @@ test "the next hunt has its own batches, particles and noise" {
   var next = Model { ..Model.new(Game.new(first.seed +% 1)), game: first.game }
   next.search(:stake(:medium))
   _ = next.finish([])
+}
+
+// Returns the hunt's line in the record.
+fn Model.entry(self, after: Int) -> Text {
+  confirmed = @claims.filter(each => @measure(:sealed, each.bracket).sigma >= 30)
+  particles = @truth.particles
+  found = particles.count(particle => confirmed.any(each => holds_mass(each.bracket, particle)))
+  "{@seed} {@claims.size} {confirmed.size} {found} of {particles.size} {@credibility} → {after}"
+}
+
+// A claim on a particle's peak, if the hunt has that many particles, and otherwise on chance.
+data Wager { target: Target, bet: Bet }
+
+type Target = Int where 0 <= it < 6
+type Wagers = List<Wager> where it.size <= 7
+
+// The model takes each hunt's data from a single hunt, so this compares their verdicts too.
+fn play_career(first_hunt: u32, columns: Int, plan: [Wagers]) -> Int {
+  io.make_folders("saves")
+  var game = Game.career(first_hunt, (columns, 24)), credibility = 10, record = List<Text>()
+  for done, wagers in plan {
+    _ = game.press("\r")
+    single = Model.new(Game.new(first_hunt +% u32(done)))
+    var model = Model { ..single, game, credibility, place: done + 1 }
+    for wager in wagers {
+      chance = Bracket { start: 600 * wager.target, end: 600 * wager.target + 16 }
+      model.search(:aim(model.peaks().get(wager.target) else chance))
+      model.search(:stake(wager.bet))
+    }
+
+    credibility = model.finish([])
+    record.push(model.entry(credibility))
+    screen = model.game.press("vn")
+    expect model.game.frame().runs()[3..3 + record.size].map(row => words_of(row)) == record
+    expect screen.contains("Your career is over.") == (done == 4 or credibility < 2)
+
+    game = Game.career(none, (columns, 24))
+    expect game.press("n") == screen
+    if credibility < 2 { break }
+  }
+
+  credibility
+}
+
+type Plan = List<Wagers> where it.size <= 5
+
+test "every screen of a career agrees with the model" (seed: u32, extra: u8, plan: Plan)
+    with Fs, Disk, FileInfo, FileControl = FakeDisk.new() {
+  set_time_limit(120s)
+  _ = play_career(seed, 80 + extra % 32, plan)
+}
+
+test "so does every screen of a career with plenty to stake"
+    with Fs, Disk, FileInfo, FileControl = FakeDisk.new() {
+  set_time_limit(120s)
+  loud = List.filled_by(6, target => Wager { target, bet: :large })
+  quiet = List.filled_by(6, target => Wager { target, bet: :small })
+  expect play_career(4, 80, [copy loud[..1], copy loud[..2], loud, quiet, loud]) >= 2
 }
