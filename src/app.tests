@@ -2,6 +2,7 @@
 import io
 import system { FakeDisk }
 import ./player { Game, end, left, up }
+import ./stakes { Stake }
 
 fn disk_with_folder() -> FakeDisk {
   var disk = FakeDisk.new()
@@ -221,4 +222,43 @@ test "every screen fits 80 by 24, whatever the credibility, the claims and the h
   while game.app.screen != :debriefing { screens.push(game.press("\r")) }
   for keys in ["v", "vn"] { screens.push(game.press(keys)) }
   for screen in screens { expect not screen.replace("coming in…", "").contains("…") }
+}
+
+table Act  | keys: Str {
+  announce | "1L"
+  withdraw | "\tx"
+  unseal   | "uy"
+  go_on    | "\r\r\r\r\r\r\r\r\r\rn\r"
+  resume   | ""
+}
+
+// The disk fails the call at `failing_call`, if the turn makes that many.
+data Turn { is_second: Bool, act: Act, failing_call: u8 }
+
+type Turns = List<Turn> where it.size <= 30
+
+test "whatever two windows and the disk do, each hunt that was unsealed counts once, as it was" (
+  turns: Turns,
+) {
+  set_time_limit(120s)
+  var windows = [new_career(), Game.career()], revealed = List<(u32, List<Stake>)>()
+  for turn in turns {
+    edit game = windows[if turn.is_second { 1 } else { 0 }]
+    if turn.act == :resume { game = Game.career() }
+    Fs.failing_calls = [turn.failing_call % 64]
+    _ = game.press(turn.act.keys)
+    Fs.failing_calls = []
+    if game.app.hunt.is_unsealed {
+      revealed.push_unique((game.app.hunt.seed, game.app.hunt.stakes))
+    }
+  }
+
+  last = career_file.open("saves/career", none, 0)
+  counted = if last.current.is_unsealed {
+    last.file.career.record(last.current)
+  } else {
+    last.file.career.earlier
+  }
+
+  expect counted.map(entry => (entry.seed, entry.stakes)) == revealed
 }
