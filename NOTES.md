@@ -35,7 +35,8 @@ None.
 - A particle's ★ takes the place of any mass on the axis that it lands on.
 - The next hunt has the next number, and 0 follows 4294967295.
 - In the search, the credibility's dots are left out if its line would be too long for the window. The claims' dots then become numbers in the same way, all at once, as in ●6.
-- A career's file is legal if its claims could have been played, in order, by the rules. It holds no scores, which are worked out again on resuming.
+- A career's file is legal if its claims could have been played, in order, by the rules. It holds no scores, which are worked out again on resuming. A pipe, a device or a file of over 1 MiB is refused unread.
 - Any save in another window counts as moving on, even a claim that was then withdrawn. Only opening the career there doesn't. A key that the rules refuse gets their notice, since it has nothing to save.
+- A save fails if it has waited 5 seconds, as for another game that was suspended while saving.
 - If an unsealing can't be saved, the question closes, and the notice is in the search.
-- If the disk reports an error after the file already holds a change, that change counts as saved. Another window may have seen it, so taking it back could break rule 10.
+- If the disk reports an error, but the file reads back with the change in it, that change counts as saved. Another window may have seen it, so taking it back could break rule 10.

@@ -5,6 +5,7 @@ A terminal game. You have a million invented collisions, plotted by mass, and th
     stet build
     tmp/main        # a random hunt
     tmp/main 4      # hunt number 4, which has the same data each time
+    tmp/main --career mine.json     # start or resume a career
 
 It needs a terminal of at least 80 columns by 24 rows.
 
@@ -17,7 +18,7 @@ It needs a terminal of at least 80 columns by 24 rows.
 | 1 2 3 | Claim the bracket at a seminar (stake 2 to win 4), in a paper (4 to win 6) or at a press conference (6 to win 7) |
 | Tab, x | Go to the next claim, withdraw the claim in the bracket |
 | u | Lock your claims and unseal |
-| v, b, n | After unsealing: view the data, switch batches there, start the next hunt |
+| v, b, n | After unsealing: view the data, switch batches there, start the next hunt or, in a career, open your record |
 | ?, q | Show the rules while you search, quit |
 
 You start with 10 credibility. A claim wins its prize if the sealed batch shows 3σ or more in its bracket, and loses its stake below 2σ.
@@ -33,9 +34,28 @@ The debriefing says what each claim really held, which doesn't change its verdic
 
 Each particle's ★ line names the claim that holds its mass, or else says whether you caught its edge or missed it.
 
+## Careers
+A single hunt always starts from 10, and writes nothing. A career is five hunts with consecutive numbers, and each starts with the credibility that the last one left. You may stake all of it, but on five claims at most.
+
+`--career FILE [HUNT]` resumes the career in FILE. If there's no FILE, it creates one, at HUNT or a random hunt. It refuses a FILE that it can't read or create, one that isn't a whole, legal career, and a HUNT that isn't that career's first. It then says why, exits with 1, and leaves FILE as it was.
+
+After each debriefing, `n` opens your record, with a line for each finished hunt. A particle counts as found when a confirmed claim holds its mass. Esc goes back, and Enter starts the next hunt. The career is over after the fifth hunt, or sooner if one leaves you under 2:
+
+| Credibility | Ending |
+|-|-|
+| 0–1 | You leave physics for finance. |
+| 2–10 | Your contract is not renewed. |
+| 11–29 | You get tenure. |
+| 30–49 | You are offered a chair. |
+| 50 or more | Stockholm is on the phone. |
+
+Each claim, withdrawal, unsealing and start of a hunt is saved before the screen shows it. So you can quit at any time, and resume in the search, or in the debriefing if the hunt was unsealed. If a save fails, the key has no effect, and you can try again. If the career has moved on in another window, the key has no effect either, and you have to quit and resume it.
+
+FILE holds your first hunt's number, your claims and what you've unsealed, and nothing of the data or the particles. The game doesn't stop you from restoring an old copy of FILE, editing it into another legal career, or looking ahead by playing a hunt's number alone.
+
 ## What's proved
 **The data**
-- Each batch has exactly a million collisions. No key changes either batch or the particles, until you go on from the debriefing to a new hunt, which is sealed and has no claims.
+- Each batch has exactly a million collisions. No key changes either batch or the particles, until you go on from the debriefing or the record to a new hunt, which is sealed and has no claims.
 - At every bin width, each bin holds just its own collisions, and the total is the same.
 - The particles in a hunt's results are the ones that were given to the code that drew both batches. That their collisions then show up is only tested.
 
@@ -45,9 +65,16 @@ Each particle's ★ line names the claim that holds its mass, or else says wheth
 - Once the claims are locked, no key adds, moves or withdraws one.
 
 **The score**
-- A claim is for the range of the bracket at the time. It's accepted exactly when it's made before unsealing, is affordable and is at least 32 GeV from every other. No two of your claims are ever nearer than that. You can't stake more than 10 in all, or lose more than you staked.
+- A claim is for the range of the bracket at the time. It's accepted exactly when it's made before unsealing, is affordable, isn't a sixth, is at least 32 GeV from every other and, in a career, is saved. No two of your claims are ever nearer than that. You can't stake more in all than the hunt began with, or lose more than you staked.
 - A claim is scored on the sealed collisions in the bracket that was locked. The open batch and the real particles have no part in the score.
-- Your final credibility is 10, plus the prize of each claim with 3σ or more, less the stake of each with under 2σ.
+- Your final credibility is what the hunt began with, plus the prize of each claim with 3σ or more, less the stake of each with under 2σ.
+
+**Careers**
+- The first hunt starts with 10, and each other with exactly what the last one left. There's a next hunt exactly when fewer than five have been played, and 2 or more is left. Going on adds the hunt to the record once, with its claims.
+- A hunt has the same batches whatever you bring to it, so the same claims get the same verdicts as in a single hunt.
+- After every key, the claims and the seal that the screen is given are those that this game last read or saved. No key drops a hunt that was unsealed, seals it again or changes its claims.
+- A save counts only if its write succeeded, or the file was read back and had it. It asks to replace nothing but what this game last read or wrote. The only other write is the one that creates a missing file.
+- A career that's resumed has the claims and the seal that were decoded from its file. That the file reads back as it was written is only tested.
 
 **The truth**
 - A claim counts as "particle" exactly when a real particle's mass is in its bracket, and a particle is credited to a claim exactly when that claim holds its mass. Telling an edge from chance, and that the debriefing prints these answers on the right lines, are only tested.
@@ -64,9 +91,11 @@ The proofs stop at the values that are handed to the drawing code. They say noth
 ## What's only tested
 - That the screens before unsealing give nothing away. Three hunts that share only their open batch get the same keys, and have to match in every cell and color, apart from the hunt's number (src/secrecy.tests).
 - What the screens show. Whole hunts are played beside a plain model, which checks which batch each screen has, the readout, the claims and why one is refused, the verdicts, and the debriefing's numbers, truths, particles and noise (src/screens.tests). The drawing of the charts and the keys have tests of their own.
+- The record's counts and endings, and that every screen of a career fits 80 by 24. Whole careers are played beside the same model, and resumed after each hunt.
+- What happens on the disk: that a damaged or illegal file is refused, that only one of several games can save over the same file, and that a failing disk, a power cut or a kill leaves a whole career (src/career_file.tests, src/app.tests and test/career.stet).
 - That no particle's peak can be shared between two claims, and that a hunt's data stays the same from one version to the next, which is checked for five hunts.
 - The statistics: that the batches are independent, that the estimate is close to the true background, that a σ means what it should, and how common and strong the particles are.
 - That there are 1,000 batches of noise, and that the search of each finds its best bracket. That search ranks brackets by an approximation, from a fit of the whole batch, and then measures the winner as yours are measured. In 1,500 batches it fell short twice, by 0.1σ.
 
 ## What's checked at run time
-Indexes and arithmetic that aren't proved safe, that each estimate is a finite number, and that the screens which follow unsealing have an unsealed hunt.
+Indexes and arithmetic that aren't proved safe, that each estimate is a finite number, that the screens which follow unsealing have an unsealed hunt, and that the record has a career.
