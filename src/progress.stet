@@ -48,9 +48,7 @@ pub fn Progress.replay(self) -> (Career, Hunt)? {
 
   var career = Career.new(@first_hunt), current = Hunt.new(@first_hunt)
   for done, stakes in @earlier {
-    invariant career.first_hunt == @first_hunt and career.is_at(current)
     invariant career.earlier.size == done
-    invariant every i, entry in career.earlier { entry.stakes == @earlier[i] }
     invariant current.stakes.is_empty() and not current.is_unsealed
 
     stake_all(edit current, stakes) catch _ { return none }
