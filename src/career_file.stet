@@ -36,6 +36,11 @@ pub type Unusable = not_a_career | began_at(Seed)
 // `chosen` hunt, if there is one. Otherwise a new career begins at `random_hunt`.
 pub fn open(path: Path, chosen: Seed?, random_hunt: Seed) -> Opened {
   claim if succeeds { result.file.holds(result.current) }
+  claim if succeeds {
+    result.file.seen.bytes is some(read)
+      and read_file returned read
+      and json.decode_saved<Contents>(read) returned result.file.contents
+  }
 
   // Nothing that's already there is written to.
   claim never uses files except [files.read, io.save_new]
@@ -86,6 +91,7 @@ pub fn CareerFile.save(edit self, take career: Career, current: Hunt) {
   }
 
   // It never writes over anything but what this game last saw, or what it's writing.
+  claim never uses files except [files.read, Snapshot.replace_if_unchanged]
   claim before Snapshot.replace_if_unchanged(expected, _, written) {
     expected.bytes == (old @seen).bytes or expected.bytes == written
   }
