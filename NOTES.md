@@ -1,7 +1,7 @@
 # Notes
 
 ## Open questions about the spec
-None.
+- The record is to have a line for the present hunt in the usual columns, but from the search, three of them would give away the sealed batch and the particles. Rule 3 comes first, so until unsealing that line has "?" for the claims confirmed, the particles found and their number, and the final credibility. Is that how it should look?
 
 ## Rules that must always hold
 1. Both batches are fixed before I play. Nothing that I do changes a collision, and a hunt has the same data in every version of the game.
@@ -16,6 +16,8 @@ None.
 10. Once I've seen anything of a hunt's sealed batch, that hunt counts in my career exactly once, with the claims that I locked, even if I quit, the game is killed, or it's open twice.
 11. Each hunt of a career starts with exactly what the last one left me, and I can never stake more than that.
 12. The same claims get the same verdicts in a career as in a single hunt.
+13. Opening and closing my record changes nothing: not my claims, my credibility, my place on the chart or my career's file.
+14. A hunt that's behind me has the same line in my record, wherever I open it from.
 
 ## Other rules
 - Each batch has a million collisions.
@@ -40,3 +42,5 @@ None.
 - A save fails if it has waited 5 seconds, as for another game that was suspended while saving.
 - If an unsealing can't be saved, the question closes, and the notice is in the search.
 - If the disk reports an error, but the file reads back with the change in it, that change counts as saved. Another window may have seen it, so taking it back could break rule 10.
+- A sealed hunt's line in the record counts the claims that stand so far, and has the credibility that the hunt began with, staked or not. The career isn't over while its hunt is sealed, even the fifth, and Enter then does nothing in the record.
+- r does nothing on the rules screen, in the question before unsealing, during the verdicts or outside a career. The debriefing lists only n for the record, and the record only Esc for going back.
