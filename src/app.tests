@@ -89,6 +89,20 @@ fn entries(screen: Str) -> List<Text> {
   screen.lines().filter(text => text.contains(" → ")).map(text => text.words().list().join(" "))
 }
 
+const all_endings: List<Text> = [
+  "0–1 You leave physics for finance.",
+  "2–10 Your contract is not renewed.",
+  "11–29 You get tenure.",
+  "30–49 You are offered a chair.",
+  "50 or more Stockholm is on the phone.",
+]
+
+// Returns the lines that end as an ending does, with single spaces.
+fn endings(screen: Str) -> List<Text> {
+  lines = screen.lines().map(text => text.words().list().join(" "))
+  lines.filter(text => all_endings.any(ending => text.ends_with(ending.last_bytes(15))))
+}
+
 fn hunt_6_claims(key: Str) -> List<(Int, Int, Str)> {
   [288, 1116, 1572, 2000, 3000].map(low => (low, low + 16, key))
 }
@@ -111,6 +125,7 @@ test "a whole career ends in Stockholm, and resumes at its last debriefing" {
     [(1886, 1902, "1"), (4184, 4200, "1")],
   ] {
     expect not record.contains("Your career is over.") and record.contains("Enter next hunt")
+    expect endings(record) == all_endings
     _ = game.press("\r")
     _ = game.claim_all(claims)
     record = game.finish()
@@ -124,6 +139,7 @@ test "a whole career ends in Stockholm, and resumes at its last debriefing" {
     "8 2 2 2 of 2 44 → 52",
   ]
   expect record.contains("Stockholm is on the phone.") and not record.contains("Enter")
+  expect endings(record) == ["Your career is over. Stockholm is on the phone."]
 
   before = copy Fs.files
   expect game.press("\r") == record and Fs.files == before
@@ -154,6 +170,7 @@ test "a hunt that leaves nothing ends the career" {
   record = game.finish()
   expect entries(record) == ["4 2 0 0 of 1 10 → 0"]
   expect record.contains("You leave physics for finance.") and game.press("\r") == record
+  expect endings(record) == ["Your career is over. You leave physics for finance."]
 }
 
 test "one that leaves 2 is followed by a hunt where only a seminar can be afforded" {

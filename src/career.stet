@@ -85,10 +85,19 @@ pub fn Career.go_on(edit self, current: Hunt) -> Hunt {
   Hunt.new(current.seed +% 1, entry.after)
 }
 
-pub table ending(credibility: Credibility) -> Str {
-  0..=1   => "You leave physics for finance."
-  2..=10  => "Your contract is not renewed."
-  11..=29 => "You get tenure."
-  30..=49 => "You are offered a chair."
-  else    => "Stockholm is on the phone."
+// Each ending takes from its `least` credibility up to just under the next one's.
+pub table Ending | least: Credibility | text: Str {
+  finance        | 0                  | "You leave physics for finance."
+  not_renewed    | 2                  | "Your contract is not renewed."
+  tenure         | 11                 | "You get tenure."
+  chair          | 30                 | "You are offered a chair."
+  stockholm      | 50                 | "Stockholm is on the phone."
+}
+
+// Returns none for the best ending, which has no upper limit.
+pub fn Ending.most(self) -> Int? { Ending.all.get(Int(self) + 1).map(next => next.least - 1) }
+
+pub fn ending(credibility: Credibility) -> Str {
+  reached = Ending.all.last_where(each => each.least <= credibility)
+  (reached else panic("the first ending takes no credibility")).text
 }

@@ -1,4 +1,5 @@
-// A career's record: a line for each finished hunt, and then the way on, or the ending.
+// A career's record: a line for each finished hunt, and then the endings that are still to play
+// for, or the player's own.
 part of view
 
 fn record_screen(edit app: App) {
@@ -12,6 +13,7 @@ fn record_screen(edit app: App) {
   ui.label("")
   if can_go_on {
     ui.label(" You take {credibility} credibility to the next hunt.")
+    ending_list()
   } else {
     line([run(" Your career is over. "), run(career.ending(credibility), exciting)])
   }
@@ -32,4 +34,13 @@ fn entry_line(entry: Entry) {
     run("{entry.found} of {entry.particles}".pad_start(17)),
     run("{"{entry.before}".pad_start(7)} → {entry.after}", staked),
   ])
+}
+
+fn ending_list() {
+  ui.label("")
+  ui.label(" credibility  ending", style: faint)
+  for ending in Ending.all {
+    upper = if ending.most() is some(most) { "–{most}" } else { " or more" }
+    line([run("{ending.least}{upper}".pad_start(12), staked), run("  {ending.text}")])
+  }
 }

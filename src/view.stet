@@ -5,7 +5,7 @@ import extra/term_ui as ui
 import extra/tui { Key, Run, Style }
 import ./app { App }
 import ./background
-import ./career { Entry }
+import ./career { Ending, Entry }
 import ./career_file { CareerFile }
 import ./chart
 import ./figures { letter, rounded, sigmas, signed }
