@@ -9,6 +9,7 @@ import ./stakes { Stake, Venue, least_gap }
 
 // The stakes are tested one by one. `suspense` shows one in the open batch for a moment, so that
 // the player sees it stand or melt when `verdict` shows the same range in the sealed batch.
+// The record closes to the screen that it was opened from.
 pub type Screen =
   | briefing
   | search
@@ -17,7 +18,7 @@ pub type Screen =
   | verdict(index: Size)
   | debriefing
   | review(shows_sealed: Bool)
-  | record
+  | record(opened_from: Screen)
 
 // `notice` says why the last key did nothing. The noise `trials` begin at unsealing. Only a
 // career has a `file`.
@@ -126,6 +127,16 @@ fn App.explain(edit self, refusal: Refusal) {
     :too_costly => "You have only {@hunt.unspent()} credibility left to stake."
     :too_many => "Five claims is the most in one hunt."
   }
+}
+
+pub fn App.can_open_record(self) -> Bool {
+  @file is not none and @screen is :debriefing | :review(_)
+}
+
+pub fn App.open_record(edit self) {
+  proved require @can_open_record()
+
+  @screen = :record(@screen)
 }
 
 // Returns the real particles' ranges, once the player may know them.

@@ -81,8 +81,14 @@ fn Game.claim_all(edit self, claims: [(Int, Int, Str)]) -> Text {
   @press("")
 }
 
-// Unseals, and goes through the verdicts and the debriefing to the record.
-fn Game.finish(edit self) -> Text { @press("uy" + "\r\r".repeat(@app.hunt.stakes.size) + "n") }
+// Unseals, and goes through the verdicts to the debriefing.
+fn Game.unseal(edit self) -> Text { @press("uy" + "\r\r".repeat(@app.hunt.stakes.size)) }
+
+// Goes on from there to the record.
+fn Game.finish(edit self) -> Text {
+  _ = @unseal()
+  @press("n")
+}
 
 // Returns the record's lines for its hunts, with single spaces.
 fn entries(screen: Str) -> List<Text> {
@@ -211,6 +217,83 @@ test "the next hunt doesn't start until that's saved, and starts only once" {
   expect resumed_screen().contains("Hunt 5 (2 of 5)  open batch")
 }
 
+fn keys_listed(screen: Str) -> Text { screen.lines()[23].words().list().join(" ") }
+
+test "r opens the same record from the debriefing as n does, and closes it" {
+  var game = new_career()
+  _ = game.press_on(3932, 3956, "3")
+  debriefing = game.unseal()
+  record = game.press("r")
+  expect entries(record) == ["4 1 1 1 of 1 10 → 17"] and endings(record) == all_endings
+  expect keys_listed(record) == "Enter next hunt Esc debriefing q quit"
+  expect game.press("r") == debriefing and game.press("n") == record
+  expect game.press("r") == debriefing
+}
+
+test "the record returns to the same batch, bracket and bins, or starts the next hunt" {
+  var game = career_in_hunt_5()
+  _ = game.unseal()
+  _ = game.press("vb")
+  data = game.press_on(3000, 3016, up.repeat(2) + "]".repeat(12) + "l")
+  expect data.contains("open batch") and data.contains(" 1 GeV bins")
+  expect data.contains(" 3000–3016 GeV")
+  expect keys_listed(data)
+    == "Tab next claim or ★ particle b other batch v debriefing r record q quit"
+
+  record = game.press("r")
+  expect entries(record) == ["4 1 1 1 of 1 10 → 17", "5 2 2 2 of 2 17 → 31"]
+  expect keys_listed(record) == "Enter next hunt Esc view the data q quit"
+  expect game.press("\x1b") == data
+
+  search = game.press("r\r")
+  expect search.contains("Hunt 6 (3 of 5)") and search.contains("31 left")
+}
+
+test "a finished career's record has only its own ending, and returns to the sealed batch" {
+  var game = new_career()
+  _ = game.claim_all([(1000, 1016, "3"), (2000, 2016, "2")])
+  _ = game.unseal()
+  data = game.press("v")
+  record = game.press("r")
+  expect entries(record) == ["4 2 0 0 of 1 10 → 0"]
+  expect endings(record) == ["Your career is over. You leave physics for finance."]
+  expect keys_listed(record) == "Esc view the data q quit"
+  expect game.press("\r") == record
+  expect game.press("r") == data and data.contains("sealed batch")
+}
+
+test "the record opens and closes while the folder is away, and writes nothing" {
+  var game = new_career()
+  _ = game.press_on(3932, 3956, "3")
+  debriefing = game.unseal()
+  saved = copy Fs.files
+  io.rename("saves", "away")
+  changes = Fs.changes_tried
+  record = game.press("r")
+  expect record.contains("Your record") and record.lines()[22].is_blank()
+  expect game.press("\x1b") == debriefing and Fs.changes_tried == changes
+  io.rename("away", "saves")
+  expect Fs.files == saved
+}
+
+test "r does nothing on the rules, in the question before unsealing or during the verdicts" {
+  var game = new_career()
+  (keys, text) = each(
+    ("?", "HUNT FOR THE BUMP"),
+    ("u", "Unseal the second batch?"),
+    ("uy", "The sealed collisions are coming in…"),
+    ("uy\r", "CONFIRMED"),
+  )
+  screen = game.press_on(3932, 3956, "3" + keys)
+  expect screen.contains(text) and game.press("r") == screen
+}
+
+test "outside a career, r does nothing and isn't listed" {
+  var game = Game.new(4)
+  screen = game.press(each("", "?", "u", "uy", "uyv", "uyvb"))
+  expect not screen.contains("record") and game.press("r") == screen
+}
+
 test "the rules explain careers only in one" {
   var single = Game.new(4), game = Game.career(4)
   expect not single.press("?").lower_ascii().contains("career")
@@ -237,7 +320,7 @@ test "every screen fits 80 by 24, whatever the credibility, the claims and the h
   screens.push(game.press("u"))
   screens.push(game.press("y"))
   while game.app.screen != :debriefing { screens.push(game.press("\r")) }
-  for keys in ["v", "vn"] { screens.push(game.press(keys)) }
+  for keys in ["v", "r", "rvn"] { screens.push(game.press(keys)) }
   for screen in screens { expect not screen.replace("coming in…", "").contains("…") }
 }
 

@@ -32,7 +32,7 @@ fn debriefing_screen(edit app: App) {
     ("q", "quit"),
   ])
   if is_typed('n') {
-    if is_career { app.screen = :record } else { app.start_next_hunt() }
+    if is_career { app.open_record() } else { app.start_next_hunt() }
   }
 
   if is_typed('v') { app.screen = :review(true) }
@@ -46,12 +46,7 @@ fn review_screen(edit app: App, shows_sealed: Bool) {
   header(app, if shows_sealed { "sealed" } else { "open" }, batch, status)
   plot(app, batch)
   steering_keys()
-  key_line([
-    ("Tab", "next claim or ★ particle"),
-    ("b", "other batch"),
-    ("v", "debriefing"),
-    ("q", "quit"),
-  ])
+  chart_keys(app, [("Tab", "next claim or ★ particle"), ("b", "other batch"), ("v", "debriefing")])
 
   steer(edit app.lens)
   if ui.is_pressed(:tab) { app.visit_next() }

@@ -2,7 +2,7 @@
 // for, or the player's own.
 part of view
 
-fn record_screen(edit app: App) {
+fn record_screen(edit app: App, opened_from: Screen) {
   file = app.file else panic("only a career has a record")
   can_go_on = file.career.can_go_on(app.hunt)
   credibility = app.results().credibility()
@@ -20,10 +20,18 @@ fn record_screen(edit app: App) {
 
   ui.spacer()
   line([run(" {app.notice}", warning)])
-  keys: List<(Str, Str)> = [("Enter", "next hunt"), ("Esc", "debriefing"), ("q", "quit")]
+  keys: List<(Str, Str)> = [("Enter", "next hunt"), ("Esc", name_of(opened_from)), ("q", "quit")]
   key_line(if can_go_on { keys } else { keys[1..] })
   if ui.is_pressed(:enter) { app.start_next_hunt() }
-  if ui.is_pressed(:escape) { app.screen = :debriefing }
+  if is_any_pressed([:escape, :char('r')]) { app.screen = opened_from }
+}
+
+fn name_of(screen: Screen) -> Str {
+  match screen {
+    :debriefing => "debriefing"
+    :review(_) => "view the data"
+    else => panic("the record opens from no other screen")
+  }
 }
 
 fn entry_line(entry: Entry) {

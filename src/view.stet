@@ -3,7 +3,7 @@ part briefing, verdicts, debriefing, record
 
 import extra/term_ui as ui
 import extra/tui { Key, Run, Style }
-import ./app { App }
+import ./app { App, Screen }
 import ./background
 import ./career { Ending, Entry }
 import ./career_file { CareerFile }
@@ -34,7 +34,7 @@ pub fn show(edit app: App) {
 
   // The secrets follow from the hunt's number, but nothing works them out again.
   claim never uses nature.Nature.invent except [App.start_next_hunt]
-  claim before App.start_next_hunt(_) { (old app).screen is :debriefing | :record }
+  claim before App.start_next_hunt(_) { (old app).screen is :debriefing | :record(_) }
 
   // Claims and noise come only from the functions that are proved to make the right ones.
   claim never uses Hunt.stake except [App.stake]
@@ -75,6 +75,8 @@ fn current_screen(edit app: App, columns: Size) {
       and is_batch_named((old app).hunt, plotted, name)
   }
 
+  if app.can_open_record() and is_typed('r') { return app.open_record() }
+
   match app.screen {
     :briefing => briefing_screen(edit app)
     :search => search_screen(edit app, columns)
@@ -86,7 +88,7 @@ fn current_screen(edit app: App, columns: Size) {
     :verdict(index) => verdict_screen(edit app, index)
     :debriefing => debriefing_screen(edit app)
     :review(shows_sealed) => review_screen(edit app, shows_sealed)
-    :record => record_screen(edit app)
+    :record(opened_from) => record_screen(edit app, opened_from)
   }
 }
 
@@ -169,6 +171,12 @@ fn line(take runs: List<Run>) { ui.styled_text(runs, wraps: false) }
 
 fn key_line(keys: [(Str, Str)]) {
   line(keys.flat_map(((key, help)) => [run(" {key}", strong), run(" {help} ", faint)]))
+}
+
+// The last line of the search and of the review: their own keys, then r in a career, and then q.
+fn chart_keys(app: App, keys: [(Str, Str)]) {
+  leaving: List<(Str, Str)> = [("r", "record"), ("q", "quit")]
+  key_line(keys + if app.file is not none { leaving } else { leaving[1..] })
 }
 
 fn is_typed(char: Char) -> Bool { ui.is_pressed(:char(char)) }
