@@ -130,7 +130,7 @@ fn App.explain(edit self, refusal: Refusal) {
 }
 
 pub fn App.can_open_record(self) -> Bool {
-  @file is not none and @screen is :debriefing | :review(_)
+  @file is not none and @screen is :search | :debriefing | :review(_)
 }
 
 pub fn App.open_record(edit self) {

@@ -219,6 +219,45 @@ test "the next hunt doesn't start until that's saved, and starts only once" {
 
 fn keys_listed(screen: Str) -> Text { screen.lines()[23].words().list().join(" ") }
 
+test "the search lists r, which opens a record that keeps the present hunt's secrets" {
+  var game = new_career()
+  expect keys_listed(game.press("")) == "Tab next claim x withdraw u unseal ? rules r record q quit"
+  expect entries(game.press("r")) == ["4 0 ? ? of ? 10 → ?"]
+
+  search = game.press_on(3932, 3956, "r3")
+  changes = Fs.changes_tried
+  record = game.press("r")
+  expect entries(record) == ["4 1 ? ? of ? 10 → ?"] and endings(record) == all_endings
+  expect keys_listed(record) == "Esc search q quit"
+  expect game.press("\r1xuyvnL+]\t?") == record
+  expect game.press(each("r", "\x1b")) == search and Fs.changes_tried == changes
+}
+
+test "a hunt that's behind has the same line from every screen, and after resuming" {
+  var game = career_in_hunt_5()
+  sealed = game.press("r")
+  expect entries(sealed) == ["4 1 1 1 of 1 10 → 17", "5 2 ? ? of ? 17 → ?"]
+  expect game.press("r").contains("Hunt 5 (2 of 5)")
+
+  game = Game.career()
+  expect game.press("r") == sealed
+  _ = game.press("r")
+  unsealed = game.finish()
+  expect unsealed.lines()[3] == sealed.lines()[3]
+  for keys in ["rr", "rvr", "rbr", "\rr"] {
+    expect game.press(keys).lines()[3..5] == unsealed.lines()[3..5]
+  }
+}
+
+test "a career isn't over while its last hunt is sealed, even with everything staked" {
+  var game = new_career()
+  _ = game.press("uyn\r".repeat(4))
+  expect game.claim_all([(1000, 1016, "3"), (2000, 2016, "2")]).contains(" 0 left")
+  record = game.press("r")
+  expect entries(record).size == 5 and entries(record)[4] == "8 2 ? ? of ? 10 → ?"
+  expect endings(record) == all_endings and game.press("\r") == record
+}
+
 test "r opens the same record from the debriefing as n does, and closes it" {
   var game = new_career()
   _ = game.press_on(3932, 3956, "3")
@@ -317,8 +356,7 @@ test "every screen fits 80 by 24, whatever the credibility, the claims and the h
     _ = game.press(left)
   }
 
-  screens.push(game.press("u"))
-  screens.push(game.press("y"))
+  for keys in ["r", "ru", "y"] { screens.push(game.press(keys)) }
   while game.app.screen != :debriefing { screens.push(game.press("\r")) }
   for keys in ["v", "r", "rvn"] { screens.push(game.press(keys)) }
   for screen in screens { expect not screen.replace("coming in…", "").contains("…") }

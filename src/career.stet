@@ -55,8 +55,10 @@ pub spec fn Career.is_at(self, current: Hunt) -> Bool {
 // Returns the current hunt's place in the career, from 1.
 pub fn Career.place(self) -> Int { @earlier.size + 1 }
 
-// Returns an entry for each hunt so far, once the current one is unsealed.
-pub fn Career.record(self, current: Hunt) -> List<Entry> { @earlier + [entry_for(current)] }
+// Returns an entry for each hunt that has been unsealed.
+pub fn Career.record(self, current: Hunt) -> List<Entry> {
+  if current.is_unsealed { @earlier + [entry_for(current)] } else { @earlier }
+}
 
 pub fn Career.can_go_on(self, current: Hunt) -> Bool {
   claim result

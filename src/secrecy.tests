@@ -1,21 +1,28 @@
 // Plays the same keys in hunts that have only their open batch in common. Until unsealing, the
 // player mustn't be able to tell them apart.
+import io
 import random
+import system { FakeDisk }
 import extra/tui { Event, Run }
 import ./hunt { with_secrets }
 import ./nature { Nature, Particle }
+import ./palette
 import ./player { Game, home, up }
 import ./spectrum { Bracket }
 
 // All that the player can observe: each cell with its colors, the keys that work, and any timer.
 data Observation { rows: List<List<Run>>, events: List<Event>, timer: Duration?, has_quit: Bool }
 
-// The hunt's number is shown on purpose, so it's left out.
+// The hunt's number is shown on purpose, in the header and in the record, so it's left out.
+fn without_number(run: Run, seed: u32) -> Run {
+  if run.style == palette.accent and run.text.trim() == "{seed}" { return Run { ..run, text: "" } }
+  Run { ..run, text: run.text.replace("Hunt {seed}", "Hunt") }
+}
+
 fn observe(edit game: Game) -> Observation {
-  title = "Hunt {game.app.hunt.seed}"
   rows = game.frame().runs()
   Observation {
-    rows: rows.map(row => row.map(run => Run { ..run, text: run.text.replace(title, "Hunt") })),
+    rows: rows.map(row => row.map(run => without_number(run, game.app.hunt.seed))),
     events: game.session.active_events(),
     timer: game.session.next_timeout(),
     has_quit: game.session.has_quit(),
@@ -96,6 +103,24 @@ test "a real particle looks no different from chance, claimed or not" {
   var worlds = Worlds.new(4)
   worlds.each_game((edit game) => game.app.lens.aim_at(Bracket { start: 3732, end: 3756 }))
   for keys in ["", "3", home, "\t", "u", "n", "x"] { worlds.press(keys) }
+}
+
+// The hunts are 184 and 185, so that neither number is also an earlier hunt's.
+test "a career's record gives nothing away either, whatever is pressed in it"
+    with Fs, Disk, FileInfo, FileControl = FakeDisk.new() {
+  set_time_limit(120s)
+  io.make_folders("saves")
+  earlier_hunts = each(0, 1, 4)
+  var game = Game.career(u32(184 - earlier_hunts))
+  _ = game.press("\r" + "uyn\r".repeat(earlier_hunts) + up.repeat(3) + each("", "3", "3LL2"))
+
+  var worlds = Worlds { real: game, barren: game, teeming: game }
+  worlds.press("r")
+  expect worlds.real.press("").contains("Your record")
+  for event in worlds.real.session.active_events() {
+    var branch = copy worlds
+    _ = branch.send(event)
+  }
 }
 
 type Choices = List<u8> where it.size <= 20

@@ -9,14 +9,14 @@ import ./career { Ending, Entry }
 import ./career_file { CareerFile }
 import ./chart
 import ./figures { letter, rounded, sigmas, signed }
-import ./hunt { Hunt, Outcome, Results }
+import ./hunt { Hunt, Outcome, Results, Seed }
 import ./lens { Lens }
 import ./nature
 import ./noise { Trials }
 import ./noise_chart
 import ./palette { accent, exciting, faint, plain, run, staked, strong, warning }
 import ./spectrum { Batch }
-import ./stakes { Venue, Verdict, confirming_sigma, inconclusive_sigma }
+import ./stakes { Stake, Venue, Verdict, confirming_sigma, inconclusive_sigma }
 import ./truth { Fate, Truth, fate_of, truth_of }
 
 const least_columns = 80
@@ -107,13 +107,7 @@ fn search_screen(edit app: App, columns: Size) {
   stake_list(app, columns)
   if app.notice.is_empty() { venue_menu(app) } else { line([run(" {app.notice}", warning)]) }
   steering_keys()
-  key_line([
-    ("Tab", "next claim"),
-    ("x", "withdraw"),
-    ("u", "unseal"),
-    ("?", "rules"),
-    ("q", "quit"),
-  ])
+  chart_keys(app, [("Tab", "next claim"), ("x", "withdraw"), ("u", "unseal"), ("?", "rules")])
 
   steer(edit app.lens)
   for index, venue in Venue.all {
