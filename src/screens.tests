@@ -237,14 +237,14 @@ fn Model.hear_verdicts(edit self) -> Int {
     @lens.aim_at(each.bracket)
     announced = sigmas(@measure(:open, each.bracket).sigma)
     announcement = "Claim {letters[index]}: your {each.bet.title} announced a bump of {announced}."
-    _ = @game.press(late_keys)
+    _ = @game.press(late_keys + "r")
     expect @expect_plot(:open, "credibility {credibility}")[..2]
       == [announcement, "The sealed collisions are coming in…"]
 
     sigma = @measure(:sealed, each.bracket).sigma
     score = score_for(each.bet, sigma)
     credibility += score.gain
-    _ = @game.press("\r" + late_keys)
+    _ = @game.press("\r" + late_keys + "r")
     expect @expect_plot(:sealed, "credibility {credibility}")[..2]
       == [announcement, "The sealed batch shows {sigmas(sigma)}: {score.verdict}. {score.sentence}"]
     _ = @game.press("\r")
@@ -516,6 +516,41 @@ fn Model.entry(self, after: Int) -> Text {
   "{@seed} {@claims.size} {confirmed.size} {found} of {particles.size} {@credibility} → {after}"
 }
 
+// The present hunt's line has only what the player already knows, until it's unsealed.
+fn Model.sealed_entry(self) -> Text { "{@seed} {@claims.size} ? ? of ? {@credibility} → ?" }
+
+const endings: List<(Int, Text, Text)> = [
+  (1, "0–1", "You leave physics for finance."),
+  (10, "2–10", "Your contract is not renewed."),
+  (29, "11–29", "You get tenure."),
+  (49, "30–49", "You are offered a chair."),
+  (Int.max_value(), "50 or more", "Stockholm is on the phone."),
+]
+
+// Returns the record's lines after its hunts, down to its keys. `final` is what the present hunt
+// left, if it's unsealed.
+fn Model.record_ending(self, final: Int?, way_back: Str) -> List<Text> {
+  listed: List<Text> = ["credibility ending"] + endings.map(((_, range, text)) => "{range} {text}")
+  keys = "Esc {way_back} q quit"
+  after = final else return ["This hunt's results are still sealed."] + listed + [keys]
+  if @place == 5 or after < 2 {
+    own = endings.first_where(((most, _, _)) => after <= most) else panic("the last has no limit")
+    return ["Your career is over. {own.2}", keys]
+  }
+
+  ["You take {after} credibility to the next hunt."] + listed + ["Enter next hunt {keys}"]
+}
+
+// Opens the record with r, reads all of it, and closes it with `key`.
+fn Model.read_record(edit self, entries: [Text], final: Int?, way_back: Str, key: Str) {
+  before = (@game.frame().runs(), @game.app.lens, io.read("saves/career"))
+  _ = @game.press("r")
+  lines = @game.frame().runs().map(row => words_of(row)).filter(line => not line.is_empty())
+  expect lines[2..] == entries + @record_ending(final, way_back)
+  _ = @game.press(key)
+  expect (@game.frame().runs(), @game.app.lens, io.read("saves/career")) == before
+}
+
 // A claim on a particle's peak, if the hunt has that many particles, and otherwise on chance.
 data Wager { target: Target, bet: Bet }
 
@@ -536,9 +571,16 @@ fn play_career(first_hunt: u32, columns: Int, plan: [Wagers]) -> Int {
       model.search(:stake(wager.bet))
     }
 
+    // Steering clears any notice, as r would.
+    model.search(:steer(:finer))
+    model.read_record(record + [model.sealed_entry()], none, "search", "r")
+
     credibility = model.finish([])
     record.push(model.entry(credibility))
-    screen = model.game.press("vn")
+    model.read_record(record, credibility, "view the data", "\x1b")
+    _ = model.game.press("v")
+    model.read_record(record, credibility, "debriefing", "r")
+    screen = model.game.press("n")
     expect model.game.frame().runs()[3..3 + record.size].map(row => words_of(row)) == record
     expect screen.contains("Your career is over.") == (done == 4 or credibility < 2)
 

@@ -61,7 +61,9 @@ fn main() {
   var resumed = Window.open("credibility 10 → 4")
   resumed.press("n\r", "(2 of 5)")
   resumed.press("", "●●●● 4 left")
-  resumed.press("uyn\r".repeat(4), "Your contract is not renewed.")
+  resumed.press("r", "4 → ?")
+  resumed.press("\x1b", "●●●● 4 left")
+  resumed.press("uyn\r".repeat(4), "Your career is over. Your contract is not renewed.")
   resumed.kill()
 
   _ = exec.run("mkfifo pipe")
