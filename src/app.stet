@@ -44,6 +44,17 @@ pub spec fn App.keeps_career_of(self, earlier: App) -> Bool {
   @is_saved() and @file is some(now) and now.progress().keeps_locked(was.progress())
 }
 
+// The hunt, the place on the chart and the file are the same, and so is the screen, once the record
+// is closed.
+pub spec fn App.is_same_behind_record(self, earlier: App) -> Bool {
+  identical(@hunt, earlier.hunt)
+    and @lens == earlier.lens
+    and identical(@file, earlier.file)
+    and (@screen == earlier.screen
+      or @screen == :record(earlier.screen)
+      or earlier.screen == :record(@screen))
+}
+
 // A new career opens on the rules, and a hunt that was unsealed skips its verdicts.
 pub fn App.resume(take opened: Opened) -> App {
   claim identical(result.hunt, opened.current) and identical(result.file, some(opened.file))
@@ -160,6 +171,7 @@ pub fn App.unseal(edit self) {
   claim if (old self).is_saved() { @keeps_career_of(old self) }
   claim @hunt.stakes == (old @hunt).stakes
   claim @hunt.is_unsealed or CareerFile.save failed
+  claim @screen is :search | :suspense(_) | :debriefing
 
   // The noise has this hunt's own background.
   claim CareerFile.save failed

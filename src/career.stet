@@ -57,6 +57,11 @@ pub fn Career.place(self) -> Int { @earlier.size + 1 }
 
 // Returns an entry for each hunt that has been unsealed.
 pub fn Career.record(self, current: Hunt) -> List<Entry> {
+  // The earlier hunts' entries don't depend on the current one, which is left out while it's
+  // sealed.
+  claim result.size == @earlier.size + if current.is_unsealed { 1 } else { 0 }
+  claim every i, entry in @earlier { result[i] == entry }
+
   if current.is_unsealed { @earlier + [entry_for(current)] } else { @earlier }
 }
 
@@ -81,6 +86,9 @@ pub fn Career.go_on(edit self, current: Hunt) -> Hunt {
     and @earlier == old @earlier + [last]
     and (last.seed, last.before) == (current.seed, current.credibility)
     and last.stakes == current.stakes
+
+  // Its entry stays just as the record showed it.
+  claim @earlier == (old self).record(current)
 
   entry = entry_for(current)
   @earlier.push(entry)

@@ -7,6 +7,10 @@ const trials_per_tick = 10
 const trial_tick = 25ms
 
 fn debriefing_screen(edit app: App) {
+  proved require app.screen is :debriefing
+
+  claim App.start_next_hunt called or app.screen is :review(_) or app.is_same_behind_record(old app)
+
   results = app.results()
   is_career = app.file is not none
   edit trials = app.trials else panic("the trials begin at unsealing")

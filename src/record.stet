@@ -3,6 +3,10 @@
 part of view
 
 fn record_screen(edit app: App, opened_from: Screen) {
+  proved require app.screen == :record(opened_from)
+
+  claim App.start_next_hunt called or app.is_same_behind_record(old app)
+
   file = app.file else panic("only a career has a record")
   can_go_on = file.career.can_go_on(app.hunt)
   line([run(" Your record", accent)])

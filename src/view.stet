@@ -34,7 +34,10 @@ pub fn show(edit app: App) {
 
   // The secrets follow from the hunt's number, but nothing works them out again.
   claim never uses nature.Nature.invent except [App.start_next_hunt]
-  claim before App.start_next_hunt(_) { (old app).screen is :debriefing | :record(_) }
+  claim before App.start_next_hunt(_) {
+    (old app).screen is :debriefing
+      or ((old app).screen is :record(_) and (old app).hunt.is_unsealed)
+  }
 
   // Claims and noise come only from the functions that are proved to make the right ones.
   claim never uses Hunt.stake except [App.stake]
@@ -48,6 +51,11 @@ pub fn show(edit app: App) {
 
   // Each change to a career is saved before it's shown, and none takes back an unsealing.
   claim if (old app).is_saved() { app.keeps_career_of(old app) }
+
+  // Opening the record, reading it and closing it change nothing else, and save nothing.
+  claim App.start_next_hunt called
+    or (app.screen is not :record(_) and (old app).screen is not :record(_))
+    or (app.is_same_behind_record(old app) and CareerFile.save never called)
 
   ui.intercept_keys(_ => {
     app.notice.clear()
@@ -67,6 +75,9 @@ pub fn show(edit app: App) {
 fn current_screen(edit app: App, columns: Size) {
   claim App.start_next_hunt called or app.hunt.continues((old app).hunt)
   claim if (old app).is_saved() { app.keeps_career_of(old app) }
+  claim App.start_next_hunt called
+    or (app.screen is not :record(_) and (old app).screen is not :record(_))
+    or (app.is_same_behind_record(old app) and CareerFile.save never called)
 
   // A plot shows the batch that its header names, and whose events the header counts.
   claim before plot(_, plotted) {
@@ -100,6 +111,7 @@ spec fn is_batch_named(hunt: Hunt, batch: Batch, name: Str) -> Bool {
 fn search_screen(edit app: App, columns: Size) {
   claim app.hunt.continues((old app).hunt)
   claim if (old app).is_saved() { app.keeps_career_of(old app) }
+  claim app.screen == (old app).screen or app.screen is :briefing | :confirmation
 
   room = columns - width_of(heading(app, "open", app.hunt.open))
   header(app, "open", app.hunt.open, credibility_meter(app.hunt, room))
