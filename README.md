@@ -19,6 +19,7 @@ It needs a terminal of at least 80 columns by 24 rows.
 | Tab, x | Go to the next claim, withdraw the claim in the bracket |
 | u | Lock your claims and unseal |
 | v, b, n | After unsealing: view the data, switch batches there, start the next hunt or, in a career, open your record |
+| r | In a career, open or close your record |
 | ?, q | Show the rules while you search, quit |
 
 You start with 10 credibility. A claim wins its prize if the sealed batch shows 3σ or more in its bracket, and loses its stake below 2σ.
@@ -39,7 +40,9 @@ A single hunt always starts from 10, and writes nothing. A career is five hunts 
 
 `--career FILE [HUNT]` resumes the career in FILE. If there's no FILE, it creates one, at HUNT or a random hunt. It refuses a FILE that it can't read or create, one that isn't a whole, legal career, and a HUNT that isn't that career's first. It then says why, exits with 1, and leaves FILE as it was.
 
-After each debriefing, `n` opens your record, with a line for each finished hunt. A particle counts as found when a confirmed claim holds its mass. Esc goes back, and Enter starts the next hunt. The career is over after the fifth hunt, or sooner if one leaves you under 2:
+`r` opens your record from the search, the debriefing or the view of the data, and so does `n` in the debriefing. It has a line for each hunt so far. Until the present one is unsealed, its results show as "?". A particle counts as found when a confirmed claim holds its mass. Esc or `r` goes back to where you were, and once the hunt is unsealed, Enter starts the next.
+
+The career is over after the fifth hunt, or sooner if one leaves you under 2. Until then the record lists these endings, and afterward only your own:
 
 | Credibility | Ending |
 |-|-|
@@ -73,6 +76,8 @@ FILE holds your first hunt's number, your claims and what you've unsealed, and n
 - The first hunt starts with 10, and each other with exactly what the last one left. There's a next hunt exactly when fewer than five have been played, and 2 or more is left. Going on adds the hunt to the record once, with its claims.
 - A hunt has the same batches whatever you bring to it, so the same claims get the same verdicts as in a single hunt.
 - After every key, the claims and the seal that the screen is given are those that this game last read or saved. No key drops a hunt that was unsealed, seals it again or changes its claims.
+- Opening the record, closing it and any key in it, except the one that starts the next hunt, save nothing, and leave the hunt, your claims, your credibility and your place on the chart as they were. The record is opened only in a career, from the search, the debriefing or the view of the data, and closes to the screen that it was opened from.
+- The record's entries for earlier hunts don't depend on the present one, which has no entry of results while it's sealed. Going on keeps its entry just as it was. That those entries are drawn the same from every screen, and come back the same on resuming, is only tested.
 - A save counts only if its write succeeded, or the file was read back and had it. It asks to replace nothing but what this game last read or wrote. The only other write is the one that creates a missing file.
 - A career that's resumed has the claims and the seal that were decoded from its file. That the file reads back as it was written is only tested.
 
@@ -89,13 +94,13 @@ FILE holds your first hunt's number, your claims and what you've unsealed, and n
 The proofs stop at the values that are handed to the drawing code. They say nothing about the arithmetic of the fit, or about a call that panics.
 
 ## What's only tested
-- That the screens before unsealing give nothing away. Three hunts that share only their open batch get the same keys, and have to match in every cell and color, apart from the hunt's number (src/secrecy.tests).
+- That the screens before unsealing give nothing away. Three hunts that share only their open batch get the same keys, and have to match in every cell and color, apart from the hunt's number. That includes a career's record (src/secrecy.tests).
 - What the screens show. Whole hunts are played beside a plain model, which checks which batch each screen has, the readout, the claims and why one is refused, the verdicts, and the debriefing's numbers, truths, particles and noise (src/screens.tests). The drawing of the charts and the keys have tests of their own.
-- The record's counts and endings, and that every screen of a career fits 80 by 24. Whole careers are played beside the same model, and resumed after each hunt.
+- The record's counts and endings, and that every screen of a career fits 80 by 24. Whole careers are played beside the same model, with the record read from the search, the debriefing and the view of the data, and are resumed after each hunt.
 - What happens on the disk: that a damaged or illegal file is refused, that only one of several games can save over the same file, and that a failing disk, a power cut or a kill leaves a whole career (src/career_file.tests, src/app.tests and test/career.stet).
 - That no particle's peak can be shared between two claims, and that a hunt's data stays the same from one version to the next, which is checked for five hunts.
 - The statistics: that the batches are independent, that the estimate is close to the true background, that a σ means what it should, and how common and strong the particles are.
 - That there are 1,000 batches of noise, and that the search of each finds its best bracket. That search ranks brackets by an approximation, from a fit of the whole batch, and then measures the winner as yours are measured. In 1,500 batches it fell short twice, by 0.1σ.
 
 ## What's checked at run time
-Indexes and arithmetic that aren't proved safe, that each estimate is a finite number, that the screens which follow unsealing have an unsealed hunt, and that the record has a career.
+Indexes and arithmetic that aren't proved safe, that each estimate is a finite number, that the screens which follow unsealing have an unsealed hunt, and that the record has a career and a screen to go back to.
