@@ -76,7 +76,7 @@ FILE holds your first hunt's number, your claims and what you've unsealed, and n
 - The first hunt starts with 10, and each other with exactly what the last one left. There's a next hunt exactly when fewer than five have been played, and 2 or more is left. Going on adds the hunt to the record once, with its claims.
 - A hunt has the same batches whatever you bring to it, so the same claims get the same verdicts as in a single hunt.
 - After every key, the claims and the seal that the screen is given are those that this game last read or saved. No key drops a hunt that was unsealed, seals it again or changes its claims.
-- Opening the record, closing it and any key in it, except the one that starts the next hunt, save nothing, and leave the hunt, your claims, your credibility and your place on the chart as they were. The record is opened only in a career, from the search, the debriefing or the view of the data, and closes to the screen that it was opened from.
+- Opening the record, closing it and any key in it, except the one that starts the next hunt, save nothing, and leave the hunt, your claims, your credibility and your place on the chart as they were. It closes only to the screen that it was opened from. Which keys and screens open it is only tested.
 - The record's entries for earlier hunts don't depend on the present one, which has no entry of results while it's sealed. Going on keeps its entry just as it was. That those entries are drawn the same from every screen, and come back the same on resuming, is only tested.
 - A save counts only if its write succeeded, or the file was read back and had it. It asks to replace nothing but what this game last read or wrote. The only other write is the one that creates a missing file.
 - A career that's resumed has the claims and the seal that were decoded from its file. That the file reads back as it was written is only tested.
