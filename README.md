@@ -26,7 +26,7 @@ You start with 10 credibility. A claim wins its prize if the sealed batch shows 
 
 At least 32 GeV must lie between any two claims, from the lower one's upper mass to the higher one's lower mass. A claim that's nearer is refused, and costs nothing.
 
-The background is fitted without any of your claims. So adding a claim can shift another's σ, and tip a close verdict.
+The background is fitted without any of your claims. So adding a claim can shift another's σ. The shift is usually small, but several wide claims at low masses can turn a confirmed claim into a refuted one, or the reverse.
 
 The debriefing says what each claim really held, which doesn't change its verdict or your score:
 - **particle**, if the bracket holds a real particle's mass. A bracket includes its lower mass but not its upper one.
@@ -57,41 +57,43 @@ Each claim, withdrawal, unsealing and start of a hunt is saved before the screen
 FILE holds your first hunt's number, your claims and what you've unsealed, and nothing of the data or the particles. The game doesn't stop you from restoring an old copy of FILE, editing it into another legal career, or looking ahead by playing a hunt's number alone.
 
 ## What's proved
+The proofs don't cover which key does what, how the screens are drawn, or the arithmetic that turns collisions into a σ. Those are only tested. Nor do they rule out a crash.
+
 **The data**
 - Each batch has exactly a million collisions. No key changes either batch or the particles, until you go on from the debriefing or the record to a new hunt, which is sealed and has no claims.
 - At every bin width, each bin holds just its own collisions, and the total is the same.
-- The particles in a hunt's results are the ones that were given to the code that drew both batches. That their collisions then show up is only tested.
+- The particles that are revealed are the ones that were used to make both batches. That their collisions then show up is only tested.
 
 **The seal**
-- No screen gets the hunt's results, which hold the sealed batch and the particles, unless your claims are locked by the time it's shown. Nor does any screen invent the particles again from the hunt's number. That there's no other way to them, and that unsealing waits for your yes, are only tested.
+- Until your claims are locked, no screen is given the hunt's results, which hold the sealed batch and the particles. Nor does any screen work out the particles from the hunt's number. That there's no other way to them, and that unsealing waits for your yes, are only tested.
 - Until then, a bracket's significance depends only on the open batch and your claims.
 - Once the claims are locked, no key adds, moves or withdraws one.
 
 **The score**
-- A claim is for the range of the bracket at the time. It's accepted exactly when it's made before unsealing, is affordable, isn't a sixth, is at least 32 GeV from every other and, in a career, is saved. No two of your claims are ever nearer than that. You can't stake more in all than the hunt began with, or lose more than you staked.
-- A claim is scored on the sealed collisions in the bracket that was locked. The open batch and the real particles have no part in the score.
+- A claim is for the range of the bracket at the time. It's accepted exactly when it's made before unsealing, is affordable, isn't a sixth, is at least 32 GeV from every other and, in a career, is saved.
+- No two of your claims are ever less than 32 GeV apart. You can't stake more in all than the hunt began with, or lose more than you staked.
+- A claim is scored on the sealed collisions in the bracket that was locked, against a background from the sealed collisions outside all your claims. The score never looks at the open batch, or at whether a particle is really there.
 - Your final credibility is what the hunt began with, plus the prize of each claim with 3σ or more, less the stake of each with under 2σ.
 
 **Careers**
-- The first hunt starts with 10, and each other with exactly what the last one left. There's a next hunt exactly when fewer than five have been played, and 2 or more is left. Going on adds the hunt to the record once, with its claims.
+- The first hunt starts with 10, and each other with exactly what the last one left.
+- There's a next hunt exactly when fewer than five have been played, and 2 or more is left. Going on adds the hunt to the record once, with its claims.
 - A hunt has the same batches whatever you bring to it, so the same claims get the same verdicts as in a single hunt.
-- After every key, the claims and the seal that the screen is given are those that this game last read or saved. No key drops a hunt that was unsealed, seals it again or changes its claims.
-- Opening the record, closing it and any key in it, except the one that starts the next hunt, save nothing, and leave the hunt, your claims, your credibility and your place on the chart as they were. It closes only to the screen that it was opened from. Which keys and screens open it is only tested.
-- The record's entries for earlier hunts don't depend on the present one, which has no entry of results while it's sealed. Going on keeps its entry just as it was. That those entries are drawn the same from every screen, and come back the same on resuming, is only tested.
-- A save counts only if its write succeeded, or the file was read back and had it. It asks to replace nothing but what this game last read or wrote. The only other write is the one that creates a missing file.
-- A career that's resumed has the claims and the seal that were decoded from its file. That the file reads back as it was written is only tested.
+- After every key, your claims, and whether the hunt is unsealed, are just as this game last read or saved them. No key drops a hunt that was unsealed, seals it again or changes its claims.
+- Unless you start the next hunt from it, using the record saves nothing, and leaves the hunt, your claims, your credibility and your place on the chart as they were. It closes only to the screen that it was opened from.
+- Nothing in the present hunt changes an earlier hunt's results in the record. Its own results are left out until it's unsealed, and stay the same when you go on.
+- A save counts only if its write succeeded, or the file was read back and had it. It's made on condition that the file is still as this game last read or wrote it. The only other write is the one that creates a missing file.
+- A resumed career has the claims that were read from its file, and is sealed or unsealed as the file says. That the file reads back as it was written, and that you get back the same credibility and record, are only tested.
 
 **The truth**
-- A claim counts as "particle" exactly when a real particle's mass is in its bracket, and a particle is credited to a claim exactly when that claim holds its mass. Telling an edge from chance, and that the debriefing prints these answers on the right lines, are only tested.
+- A claim counts as "particle" exactly when a real particle's mass is in its bracket, and a particle is credited to a claim exactly when that claim holds its mass. Telling an edge from chance is only tested.
 
 **The background**
-- Nothing inside a bracket can change the background that it's measured against, and nothing inside one claim can change another's significance, in either batch.
+- In either batch, the collisions inside a bracket can't change the background that it's measured against, and those inside one claim can't change another's σ.
 - The chart and the readout under it are given the batch that the header names, and fit their backgrounds without the bracket or any claim.
 
 **The noise**
-- The noise is drawn from the hunt's own background, with no particles. Each batch of it adds one bump, measured in that batch by the function that measures yours.
-
-The proofs stop at the values that are handed to the drawing code. They say nothing about the arithmetic of the fit, or about a call that panics.
+- The noise is drawn from the hunt's own background, with no particles. Each batch of it counts for one bump, which is measured as yours are. Finding its best bump, and counting how often noise did as well as you, are only tested.
 
 ## What's only tested
 - That the screens before unsealing give nothing away. Three hunts that share only their open batch get the same keys, and have to match in every cell and color, apart from the hunt's number. That includes a career's record (src/secrecy.tests).
