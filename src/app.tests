@@ -1,7 +1,7 @@
 // Plays careers through their screens, on a fake disk.
 import io
 import system { FakeDisk }
-import ./player { Game, end, left, up }
+import ./player { Game, end, left, prose, up }
 import ./stakes { Stake }
 
 fn disk_with_folder() -> FakeDisk {
@@ -337,6 +337,14 @@ test "the rules explain careers only in one" {
   var single = Game.new(4), game = Game.career(4)
   expect not single.press("?").lower_ascii().contains("career")
   expect game.press("").words().list().join(" ").contains("follows you through five hunts")
+}
+
+test "the rules say what sets the background, and still show their last lines" {
+  var game = if each(false, true) { Game.career(4) } else { Game.new(4) }
+  rules = prose(game.press("?"))
+  expect rules.contains("on the sealed batch. What you haven't claimed sets the background.")
+  expect not rules.contains("Nothing else counts") and not rules.contains("…")
+  expect rules.contains("you lose your stake") and rules.ends_with("Enter search q quit")
 }
 
 // Nobody can start a hunt with more than 150, which takes twenty confirmed press conferences.

@@ -40,3 +40,16 @@ pub fn Game.press_on(edit self, low: Int, high: Int, key: Str) -> Text {
   @app.lens.aim_at(Bracket { start: low - 200, end: high - 200 })
   @press(key)
 }
+
+// Returns a screen's words on one line, so that a sentence can be found wherever it wraps.
+pub fn prose(screen: Str) -> Text { screen.words().list().join(" ") }
+
+// The same, for what's inside the dialog that's open.
+pub fn dialog_prose(screen: Str) -> Text {
+  rows = screen.lines().map(text => text.char_list())
+  top = rows.find_where(row => row.has('╭')) else panic("no dialog is open")
+  bottom = rows.find_where(row => row.has('╰')) else panic("it has a bottom")
+  (some(first), some(last)) = (rows[top].find('╭'), rows[top].find('╮')) else panic("it has sides")
+  inside = rows[top + 1..bottom].map(row => row[first + 1..last].map(char => "{char}").join(""))
+  prose(inside.join(" "))
+}

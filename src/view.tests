@@ -1,4 +1,4 @@
-import ./player { Game, down, end, home, left, right, up }
+import ./player { Game, dialog_prose, down, end, home, left, right, up }
 
 test "each bin width shows a million collisions" {
   var game = Game.new(7)
@@ -75,6 +75,32 @@ test "unsealing asks first, and no other key gets through" {
   _ = game.press("x" + right + "n")
   expect not game.app.hunt.is_unsealed and game.app.hunt.stakes.size == 2
   expect game.app.screen == :search
+}
+
+test "the question warns that more than the brackets counts, if there's a claim" {
+  var game = Game.new(4)
+  expect dialog_prose(game.press("u"))
+    == "You've made no claim, so you can't win or lose anything. y unseal n keep searching"
+  expect dialog_prose(game.press_on(3932, 3956, "n3u"))
+    == [
+      "This locks your 1 claim for good.",
+      "Each claim is tested against a background fitted to the sealed collisions outside all your brackets.",
+      "So another claim, or a particle that you missed, can change a verdict.",
+      "y unseal n keep searching",
+    ].join(" ")
+}
+
+test "another claim, or a particle that was missed, can change a verdict" {
+  (seed, low, others, shown): (u32, Int, List<(Int, Int)>, Str) = each(
+    (803, 360, [], "3.8σ: CONFIRMED"),
+    (803, 360, [(200, 328), (520, 648), (680, 808), (840, 968)], "1.8σ: REFUTED"),
+    (242, 234, [], "2.8σ: INCONCLUSIVE"),
+    (242, 234, [(4126, 4147)], "3.0σ: CONFIRMED"),
+  )
+  var game = Game.new(seed)
+  _ = game.press_on(low, low + 128, "1")
+  for (from, to) in others { _ = game.press_on(from, to, "1") }
+  expect game.press("uy\r").contains("The sealed batch shows {shown}")
 }
 
 test "Escape backs out of unsealing too" {
