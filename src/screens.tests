@@ -14,7 +14,7 @@ import ./nature { Nature, Particle }
 import ./noise
 import ./noise_chart
 import ./palette
-import ./player { Game, down, home, left, right, up }
+import ./player { Game, dialog_prose, down, home, left, right, up }
 import ./spectrum { Batch, Bracket }
 
 type Side = open | sealed
@@ -226,12 +226,28 @@ fn score_for(bet: Bet, sigma: Tenths) -> Score {
   }
 }
 
+// What the player has to be told before she locks her claims. It puts `Model.measure` in words, so
+// change the two together.
+fn Model.warning(self) -> Text {
+  if @claims.is_empty() {
+    return "You've made no claim, so you can't win or lose anything."
+  }
+
+  [
+    "This locks your {@claims.size} {if @claims.size == 1 { "claim" } else { "claims" }} for good.",
+    "Each claim is tested against a background fitted to the sealed collisions",
+    "outside all your brackets.",
+    "So another claim, or a particle that you missed, can change a verdict.",
+  ].join(" ")
+}
+
 // These would move the bracket or change the claims, if it weren't too late.
 const late_keys = "1x2L3+]u"
 
 // Unseals and watches each claim's test. Returns the credibility that's left.
 fn Model.hear_verdicts(edit self) -> Int {
-  _ = @game.press("uy")
+  expect dialog_prose(@game.press("u")) == "{@warning()} y unseal n keep searching"
+  _ = @game.press("y")
   var credibility = @credibility
   for index, each in copy @claims {
     @lens.aim_at(each.bracket)
