@@ -26,7 +26,7 @@ You start with 10 credibility. A claim wins its prize if the sealed batch shows 
 
 At least 32 GeV must lie between any two claims, from the lower one's upper mass to the higher one's lower mass. A claim that's nearer is refused, and costs nothing.
 
-The background is fitted without any of your claims. So adding a claim can shift another's σ. The shift is usually small, but several wide claims at low masses can turn a confirmed claim into a refuted one, or the reverse.
+The background is fitted without any of your claims. So adding a claim can shift another's σ. The shift is usually small, but several wide claims at low masses can turn a confirmed claim into a refuted one, or the reverse. A particle that you haven't claimed is fitted as background, so it can change a verdict too.
 
 The debriefing says what each claim really held, which doesn't change its verdict or your score:
 - **particle**, if the bracket holds a real particle's mass. A bracket includes its lower mass but not its upper one.
@@ -97,7 +97,7 @@ The proofs don't cover which key does what, how the screens are drawn, or the ar
 
 ## What's only tested
 - That the screens before unsealing give nothing away. Three hunts that share only their open batch get the same keys, and have to match in every cell and color, apart from the hunt's number. That includes a career's record (src/secrecy.tests).
-- What the screens show. Whole hunts are played beside a plain model, which checks which batch each screen has, the readout, the claims and why one is refused, the verdicts, and the debriefing's numbers, truths, particles and noise (src/screens.tests). The drawing of the charts and the keys have tests of their own.
+- What the screens show. Whole hunts are played beside a plain model, which checks which batch each screen has, the readout, the claims and why one is refused, the question before unsealing, the verdicts, and the debriefing's numbers, truths, particles and noise (src/screens.tests). The drawing of the charts and the keys have tests of their own.
 - The record's counts and endings, and that every screen of a career fits 80 by 24. Whole careers are played beside the same model, with the record read from the search, the debriefing and the view of the data, and are resumed after each hunt.
 - What happens on the disk: that a damaged or illegal file is refused, that only one of several games can save over the same file, and that a failing disk, a power cut or a kill leaves a whole career (src/career_file.tests, src/app.tests and test/career.stet).
 - That no particle's peak can be shared between two claims, and that a hunt's data stays the same from one version to the next, which is checked for five hunts.

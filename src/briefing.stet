@@ -25,7 +25,7 @@ fn briefing_screen(edit app: App) {
     )
     step(
       "3 Unseal",
-      "Press u to lock your claims and test those exact ranges on the sealed batch. Nothing else counts.",
+      "Press u to lock your claims and test those exact ranges on the sealed batch. What you haven't claimed sets the background.",
     )
     if not is_career { ui.label("") }
     payout(

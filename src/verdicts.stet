@@ -16,7 +16,7 @@ fn confirmation_dialog(edit app: App) {
       ui.text("You've made no claim, so you can't win or lose anything.")
     } else {
       ui.text(
-        "This locks your {count.with_noun("claim", "claims")} for good. Only the sealed collisions inside your brackets will count."
+        "This locks your {count.with_noun("claim", "claims")} for good. Each claim is tested against a background fitted to the sealed collisions outside all your brackets. So another claim, or a particle that you missed, can change a verdict."
       )
     }
 
