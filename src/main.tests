@@ -1,7 +1,10 @@
 // These tests run the real main on a fake terminal. Time is simulated, so waiting takes no time.
+import sim
 import sockets { FakeSignals }
 import system { FakeDisk, FakeEnv, FakeLog, FakeStdin, FakeStdout }
+import tasks
 import unix { FakeTerminal }
+import extra/tui
 
 with Env = FakeEnv.new(),
   Fs, Disk, FileInfo, FileControl = FakeDisk.new(),
@@ -94,4 +97,82 @@ test "a file that can't be used is named in one line, and left alone" {
   Env.arguments = ["--career", name, hunt]
   expect main() == 1 and (Fs.files, Fs.folders) == before
   expect Log.lines.size == 1 and Log.lines[0].contains(name)
+}
+
+// Some bytes from the terminal, and the pause that comes before them.
+type Piece = (Duration, Text)
+
+// Starts the game, and returns its screen `wait` after the last of these pieces has arrived.
+fn screen_after(pieces: [Piece], wait: Duration = 1s) -> Text {
+  sim.set_max_delay(0s)  // The pauses are to be exact.
+  var time = 1s
+  for (pause, bytes) in pieces {
+    time += pause
+    Stdin.after(time, bytes)
+  }
+
+  look_at = time + wait
+  Stdin.after(look_at + 2s, "\x03")
+  Stdout.out.clear()
+  (code, screen) = tasks.all(main, () => {
+    _ = tasks.sleep(look_at)
+    var pane = tui.Pane.new(80, 24, 0)
+    _ = pane.push(Stdout.out)
+    pane.frame(0).text()
+  })
+
+  expect code == 130
+  screen
+}
+
+// Types `before`, and a second later this key, with a pause after each of these counts of bytes.
+fn split_after(before: Str, key: Str, counts: [Int], pause: Duration = 150ms) -> List<Piece> {
+  var pieces: List<Piece> = [(0s, Text(before))]
+  for at in 0..key.size {
+    wait = if at == 0 { 1s } else if counts.has(at) { pause } else { 0s }
+    pieces.push((wait, Text(key[at..at + 1])))
+  }
+
+  pieces
+}
+
+test "Shift-→ pans, wherever a slow link splits it" {
+  run_as_written()
+  Env.arguments = ["4"]
+  counts: List<Int> = each([1], [2], [3], [4], [5], [1, 2, 3, 4, 5])
+  screen = screen_after(split_after("\r", "\x1b[1;2C", counts))
+  expect screen.contains(" 2760–2888 GeV") and screen.contains(" 10 left")
+}
+
+test "Delete, F5 and a click claim nothing and save nothing when they're split" {
+  run_as_written()
+  Env.arguments = ["--career", "mine", "4"]
+  search = screen_after([(0s, "\r")])
+  saved = copy Fs.files
+  key = each("\x1b[3~", "\x1b[15~", "\x1b[<0;13;12M")
+  expect screen_after(split_after("", key, [each(1, 2)])) == search and Fs.files == saved
+  expect search.contains(" 712–840 GeV") and search.contains(" 10 left")
+}
+
+test "an arrow that's split closes neither the record nor the question" {
+  run_as_written()
+  Env.arguments = ["--career", "mine", "4"]
+  (keys, title) = each(("\rr", "Your record"), ("\ru", "Unseal the second batch?"))
+  expect screen_after(split_after(keys, "\x1b[C", [each(1, 2)])).contains(title)
+}
+
+test "Esc alone acts within 400 ms, and a key that follows it acts at once" {
+  run_as_written()
+  Env.arguments = ["--career", "mine", "4"]
+
+  // extra/tui takes 50 ms over a [ that follows Esc, however late, in case it begins a paste.
+  (later, wait, bracket, left): (List<Piece>, Duration, Str, Str) = each(
+    ([], 390ms, "712–840", "10"),
+    ([(1400ms, "[")], 55ms, "712–776", "10"),
+    ([(1400ms, "["), (1s, "r"), (1s, "\x1b"), (120ms, "1")], 5ms, "712–776", "8"),
+    ([(1s, "\x1b1")], 1s, "712–840", "10"),
+  )
+  escape: List<Piece> = [(0s, "\rr"), (1s, "\x1b")]
+  screen = screen_after(escape + later, wait)
+  expect screen.contains(" {bracket} GeV") and screen.contains(" {left} left")
 }
