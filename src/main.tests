@@ -1,10 +1,12 @@
 // These tests run the real main on a fake terminal. Time is simulated, so waiting takes no time.
+import io
 import sim
 import sockets { FakeSignals }
 import system { FakeDisk, FakeEnv, FakeLog, FakeStdin, FakeStdout }
 import tasks
 import unix { FakeTerminal }
 import extra/tui
+import ./slow_link { LongKey, PauseMs, Piece, in_pieces, total_time }
 
 with Env = FakeEnv.new(),
   Fs, Disk, FileInfo, FileControl = FakeDisk.new(),
@@ -99,9 +101,6 @@ test "a file that can't be used is named in one line, and left alone" {
   expect Log.lines.size == 1 and Log.lines[0].contains(name)
 }
 
-// Some bytes from the terminal, and the pause that comes before them.
-type Piece = (Duration, Text)
-
 // Starts the game, and returns its screen `wait` after the last of these pieces has arrived.
 fn screen_after(pieces: [Piece], wait: Duration = 1s) -> Text {
   sim.set_max_delay(0s)  // The pauses are to be exact.
@@ -175,4 +174,35 @@ test "Esc alone acts within 400 ms, and a key that follows it acts at once" {
   escape: List<Piece> = [(0s, "\rr"), (1s, "\x1b")]
   screen = screen_after(escape + later, wait)
   expect screen.contains(" {bracket} GeV") and screen.contains(" {left} left")
+}
+
+// The keys that lead to each screen of a new career. A claim stands on all but the rules.
+table Place  | keys: Str {
+  rules      | ""
+  search     | "\r1"
+  question   | "\r1u"
+  suspense   | "\r1uy"
+  verdict    | "\r1uy\r"
+  debriefing | "\r1uy\r\r"
+  review     | "\r1uy\r\rv"
+  record     | "\r1r"
+}
+
+// Returns the screen and the file that these pieces leave in a new career.
+fn outcome(place: Place, pieces: [Piece]) -> (Text, List<u8>) {
+  io.remove("mine")
+  Env.arguments = ["--career", "mine", "4"]
+  screen = screen_after(copy [(0s, Text(place.keys))] + pieces, 410ms)
+  (screen, Fs.files["mine"])
+}
+
+test "on every screen, a key that arrives in pieces does just what it does when whole" (
+  place: Place,
+  key: LongKey,
+  pauses: List<PauseMs>,
+) {
+  run_as_written()
+  set_time_limit(120s)
+  pieces = in_pieces(key.text(), pauses)
+  expect outcome(place, pieces) == outcome(place, [(total_time(pieces), key.text())])
 }
