@@ -2,6 +2,7 @@
 
 ## Open questions about the spec
 - The record is to have a line for the present hunt in the usual columns, but from the search, three of them would give away the sealed batch and the particles. Rule 3 comes first, so until unsealing that line has "?" for the claims confirmed, the particles found and their number, and the final credibility. Is that how it should look?
+- Some terminals send Alt and an arrow as Esc and that arrow. So Esc and then a real arrow, within a quarter of a second, can't be told from that key in pieces. Rule 15 comes first, so the two are read as Alt and the arrow, and do nothing. The same goes for Home, PgUp and the other such keys. Would you rather have both act?
 
 ## Rules that must always hold
 1. Both batches are fixed before I play. Nothing that I do changes a collision, and a hunt has the same data in every version of the game.
@@ -18,6 +19,7 @@
 12. The same claims get the same verdicts in a career as in a single hunt.
 13. Opening and closing my record changes nothing: not my claims, my credibility, my place on the chart or my career's file.
 14. A hunt that's behind me has the same line in my record, wherever I open it from.
+15. An arrow, Home, End, PgUp, PgDn, Delete, a function key or a mouse report, with any modifier, does just what it does when whole, if its pieces come within 200 ms of each other.
 
 ## Other rules
 - Each batch has a million collisions.
@@ -44,3 +46,4 @@
 - If the disk reports an error, but the file reads back with the change in it, that change counts as saved. Another window may have seen it, so taking it back could break rule 10.
 - A sealed hunt's line in the record counts the claims that stand so far, and has the credibility that the hunt began with, staked or not. The career isn't over while its hunt is sealed, even the fifth, and Enter then does nothing in the record.
 - r does nothing on the rules screen, in the question before unsealing, during the verdicts or outside a career. The debriefing lists only n for the record, and the record only Esc for going back.
+- Keys that could be the front of one in rule 15, such as Esc, [ and 1, wait until 250 ms after the last of them, or until a key shows that they aren't. They then act as they were typed, so Esc and 1 are Alt-1 only if they came within 50 ms. If the terminal closes first, they're dropped.

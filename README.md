@@ -22,6 +22,8 @@ It needs a terminal of at least 80 columns by 24 rows.
 | r | In a career, open or close your record |
 | ?, q | Show the rules while you search, quit |
 
+On a slow link, an arrow, Home, End, PgUp, PgDn, Delete, a function key or a mouse report can arrive in pieces. It does just what it does when whole, if the pieces come within 200 ms of each other. After a longer pause, they may be read as typing, and that can make a claim. Esc is the first of those pieces, so alone it takes a quarter of a second to act.
+
 You start with 10 credibility. A claim wins its prize if the sealed batch shows 3σ or more in its bracket, and loses its stake below 2σ.
 
 At least 32 GeV must lie between any two claims, from the lower one's upper mass to the higher one's lower mass. A claim that's nearer is refused, and costs nothing.
@@ -99,6 +101,7 @@ The proofs don't cover which key does what, how the screens are drawn, or the ar
 - That the screens before unsealing give nothing away. Three hunts that share only their open batch get the same keys, and have to match in every cell and color, apart from the hunt's number. That includes a career's record (src/secrecy.tests).
 - What the screens show. Whole hunts are played beside a plain model, which checks which batch each screen has, the readout, the claims and why one is refused, the question before unsealing, the verdicts, and the debriefing's numbers, truths, particles and noise (src/screens.tests). The drawing of the charts and the keys have tests of their own.
 - The record's counts and endings, and that every screen of a career fits 80 by 24. Whole careers are played beside the same model, with the record read from the search, the debriefing and the view of the data, and are resumed after each hunt.
+- That a key in pieces does what it does when whole, on every screen (src/main.tests), and that other typing is read as the terminal library reads it (src/keyboard.tests).
 - What happens on the disk: that a damaged or illegal file is refused, that only one of several games can save over the same file, and that a failing disk, a power cut or a kill leaves a whole career (src/career_file.tests, src/app.tests and test/career.stet).
 - That no particle's peak can be shared between two claims, and that a hunt's data stays the same from one version to the next, which is checked for five hunts.
 - The statistics: that the batches are independent, that the estimate is close to the true background, that a σ means what it should, and how common and strong the particles are.

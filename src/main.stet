@@ -9,6 +9,7 @@ import extra/term_ui as ui
 import ./app { App }
 import ./career_file { Unusable }
 import ./hunt { Seed }
+import ./keyboard
 import ./view
 
 // The only ways to write a file are to make a new one, and to save a career.
@@ -31,7 +32,7 @@ const time_to_stop = 5s
 // Takes over the terminal, runs the view until it ends, and then puts the terminal back.
 fn run_on_screen(edit app: App) -> ui.Ending {
   (ending, received) = terminal.full_screen(time_to_stop, screen => with ScreenIo = screen.io() {
-    ui.run(edit app, (edit draft, edit provider) => with ui.View = edit provider {
+    keyboard.run(edit app, (edit draft, edit provider) => with ui.View = edit provider {
       view.show(edit draft)
     })
   })

@@ -111,7 +111,7 @@ fn screen_after(pieces: [Piece], wait: Duration = 1s) -> Text {
   }
 
   look_at = time + wait
-  Stdin.after(look_at + 2s, "\x03")
+  Stdin.after(look_at + 100ms, "\x03")
   Stdout.out.clear()
   (code, screen) = tasks.all(main, () => {
     _ = tasks.sleep(look_at)

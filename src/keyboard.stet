@@ -1,0 +1,177 @@
+// Puts keys together that a slow link has delivered in pieces.
+//
+// An arrow, say, is sent as Esc and a few ordinary characters. extra/term_ui waits only 50 ms after
+// an Esc, and would read the rest as typing. So the terminal's bytes come here first, and term_ui
+// is given only finished keys.
+import screen_io { ScreenIo }
+import tasks
+import extra/term_ui as ui
+import extra/tui { Event, InputParser }
+
+// A key's pieces may come 200 ms apart, and Esc alone has to act within 400. This leaves a busy
+// machine some room on both sides.
+const longest_pause = 250ms
+
+// Like `ui.run`, but the view gets a key that came in pieces as that one key.
+pub fn run<S: Copy + Owned>(
+  edit state: S,
+  view: concurrent fn(edit S, edit ui.ViewProvider),
+) -> ui.Ending {
+  with Keys = Keyboard.new(Clock.monotonic()), ScreenIo = WholeKeys {} {
+    ui.run(edit state, view: view)
+  }
+}
+
+type WholeKeys {}
+
+WholeKeys is ScreenIo {
+  forward size, palette, is_full_screen, hold, release, draw, write, wait_for_resize, suspend
+
+  // term_ui cancels a read for each of its timers, so nothing is kept here between calls.
+  fn read(self, max_bytes: Size) -> ScreenIo.read {
+    loop {
+      ready = Keys.take_ready(max_bytes)
+      if not ready.is_empty() { return :bytes(ready) }
+
+      // Even if it's late, this looks once more. The rest may have come while the game was busy.
+      wait = Keys.deadline().map(deadline => max(deadline - Clock.monotonic(), 1ms)) else forever
+      match tasks.limit_waits(wait, () => ScreenIo.read(max_bytes)) {
+        :bytes(bytes) => Keys.receive(bytes, Clock.monotonic())
+        :timed_out if not tasks.is_canceled() => Keys.time_out(Clock.monotonic())
+        ended => return ended
+      }
+    }
+  }
+}
+
+shared port Keys = Keyboard { receive, deadline, time_out, take_ready }
+
+data Arrival { byte: u8, time: MonotonicTime }
+
+// Bytes are `held` while they could be the front of a long key. If they are one, `parser` gets them
+// all at once. If not, it gets them with the pauses that they came with, which tell Esc and then 1
+// from Alt-1. `parsed_until` is when the last byte that it got had arrived.
+type Keyboard {
+  held: List<Arrival> = [],
+  parser: InputParser,
+  parsed_until: MonotonicTime,
+  ready: List<u8> = [],
+}
+
+fn Keyboard.new(now: MonotonicTime) -> Keyboard {
+  Keyboard { parser: InputParser.new(ui.Options {}.max_paste_bytes), parsed_until: now }
+}
+
+fn Keyboard.receive(edit self, bytes: [u8], now: MonotonicTime) {
+  for byte in bytes {
+    @held.push(Arrival { byte, time: now })
+    while not @held.is_empty() {
+      front = @held.map(arrival => arrival.byte)
+      match long_key_in(front) {
+        :unfinished => break
+        :finished => {
+          @parse(front, @held[0].time, now)
+          @held.clear()
+        }
+        :impossible => @release_first()
+      }
+    }
+  }
+}
+
+// Returns when to call `time_out`, if no more bytes have come by then.
+fn Keyboard.deadline(self) -> MonotonicTime? {
+  if @held.last() is some(last) { return last.time + longest_pause }
+  @parsed_until + try @parser.next_timeout()
+}
+
+fn Keyboard.time_out(edit self, now: MonotonicTime) {
+  while not @held.is_empty() { @release_first() }
+  @wait_until(now)
+}
+
+fn Keyboard.take_ready(edit self, max_bytes: Size) -> List<u8> {
+  rest = @ready.split_off(min(max_bytes, @ready.size))
+  replace(edit @ready, rest)
+}
+
+fn Keyboard.release_first(edit self) {
+  first = @held.remove(0)
+  @parse([first.byte], first.time, first.time)
+}
+
+fn Keyboard.parse(edit self, bytes: [u8], began: MonotonicTime, ended: MonotonicTime) {
+  @wait_until(began)
+  @parser.push(bytes)
+  @parsed_until = ended
+  @collect_events()
+}
+
+// Tells the parser that nothing came before this time.
+fn Keyboard.wait_until(edit self, time: MonotonicTime) {
+  if @parser.next_timeout() is some(timeout) and time - @parsed_until >= timeout {
+    @parser.flush()
+    @collect_events()
+  }
+}
+
+fn Keyboard.collect_events(edit self) {
+  while @parser.next() is some(event) { @ready.extend(respelled(event, @parser.last_bytes())) }
+}
+
+// Returns bytes that term_ui reads as this event at once, whatever follows them. Esc, and Alt with
+// a character, can begin a longer key, so they're spelled as in kitty's keyboard protocol.
+fn respelled(event: Event, bytes: [u8]) -> List<u8> {
+  match event {
+    :key(:escape, :plain) => copy "\x1b[27u".bytes
+    :key(:char(char), :alt) => concat(["\x1b[{Int(char)};3u"])
+    :key(..) | :mouse(_) => copy bytes
+
+    // A paste clears a notice. The game has no use for its text, or for the other events.
+    :paste(_) => copy "\x1b[200~\x1b[201~".bytes
+    :focus_gained | :focus_lost | :answer(..) | :unknown(_) => []
+  }
+}
+
+type Match = unfinished | finished | impossible
+
+// No terminal's key or mouse report comes near this.
+const longest_key = 64
+
+// Says whether these bytes are an arrow, Home, End, PgUp, PgDn, Delete, a function key or a mouse
+// report. It includes the spellings that extra/tui ignores, since their pieces mustn't act either.
+fn long_key_in(bytes: [u8]) -> Match {
+  if bytes.size > longest_key { return :impossible }
+
+  // rxvt sends Alt as a second Esc.
+  body = bytes.strip_prefix("\x1b\x1b") else bytes.strip_prefix("\x1b") else return :impossible
+  match body {
+    [] => :unfinished
+    ['[', 'M', ..] => if body.size < "[M".size + 3 { :unfinished } else { :finished }
+    ['[', '[', ..] => ending_in(body[2..], "ABCDE")
+    ['[', '<', ..] => ending_in(body[body.skip(2, mouse_numbers)..], "Mm")
+    ['[' | 'O', ..] => {
+      end = body.skip(1, key_numbers)
+      ending_in(body[end..], last_bytes_after(body[1..end]))
+    }
+    else => :impossible
+  }
+}
+
+const key_numbers = ascii_set("0123456789;:")
+const mouse_numbers = ascii_set("0123456789;-")
+
+fn last_bytes_after(numbers: [u8]) -> Str {
+  if numbers.is_empty() { return "ABCDFHPQRS~abcd" }
+
+  // kitty numbers F13 and up from 57376. After any other number, u is an ordinary key.
+  if numbers.starts_with("57") { "u" } else { "ABCDFHPQRS~$^@Mz" }
+}
+
+fn ending_in(rest: [u8], last_bytes: Str) -> Match {
+  match rest {
+    [] => :unfinished
+    [last] if last_bytes.has(last) => :finished
+    else => :impossible
+  }
+}
