@@ -101,6 +101,39 @@ test "a file that can't be used is named in one line, and left alone" {
   expect Log.lines.size == 1 and Log.lines[0].contains(name)
 }
 
+const no_terminal = "bump: can't use the terminal: "
+
+test "with no terminal, no career is created, and the next start shows the rules" {
+  run_as_written()
+  Terminal.attached = false
+  Env.arguments = each(["--career", "mine"], ["--career", "mine", "4"])
+  expect main() == 1 and Log.lines.size == 1 and Log.lines[0].starts_with(no_terminal)
+  expect Fs.files.is_empty()
+
+  Terminal.attached = true
+  Env.arguments = ["--career", "mine", "4"]
+  expect screen_after([]).contains("HUNT FOR THE BUMP")
+  expect screen_after([(0s, "\r")]).contains("Hunt 4 (1 of 5)")
+}
+
+test "with no terminal, a career is left as it was, and a wrong hunt still gets its own reason" {
+  run_as_written()
+  saved = saved_career()
+  Terminal.attached = false
+  (arguments, reason): (List<Text>, Str) = each(
+    (["--career", "mine"], no_terminal),
+    (["--career", "mine", "5"], "bump: the career in mine began at hunt 4"),
+  )
+  Env.arguments = arguments
+  expect main() == 1 and Log.lines.size == 1 and Log.lines[0].starts_with(reason)
+  expect Fs.files["mine"] == saved
+
+  Terminal.attached = true
+  Env.arguments = ["--career", "mine"]
+  screen = screen_after([])
+  expect screen.contains(" A 776") and screen.contains(" 4 left")
+}
+
 // Starts the game, and returns its screen `wait` after the last of these pieces has arrived.
 fn screen_after(pieces: [Piece], wait: Duration = 1s) -> Text {
   sim.set_max_delay(0s)  // The pauses are to be exact.
