@@ -15,6 +15,10 @@ import ./view
 // The only ways to write a file are to make a new one, and to save a career.
 claim never uses files except [files.read, career_file.open, career_file.CareerFile.save]
 
+// Neither happens until the game has the terminal, so a start that can't get it leaves nothing.
+claim before io.save_new(_, _, _) inside terminal.full_screen { true }
+claim before career_file.CareerFile.save(_, _, _) inside terminal.full_screen { true }
+
 // Search a million collisions for a new particle, then test your claims on a sealed batch.
 data Options {
   hunt: Seed?,        // the number of the hunt to play, instead of a random one

@@ -1,4 +1,5 @@
 // These tests run the real main on a fake terminal. Time is simulated, so waiting takes no time.
+import file_trees
 import io
 import sim
 import sockets { FakeSignals }
@@ -238,4 +239,50 @@ test "on every screen, a key that arrives in pieces does just what it does when 
   set_time_limit(120s)
   pieces = in_pieces(key.text(), pauses)
   expect outcome(place, pieces) == outcome(place, [(total_time(pieces), key.text())])
+}
+
+type Obstacle = nothing | no_terminal | piped_output | no_raw_mode | full_disk | failing_call(Int)
+
+test "whatever stands in its way, a start either shows a screen or leaves the disk as it was" {
+  run_as_written()
+  _ = saved_career()
+  Fs.write_file("greeting", "hello")
+  Env.arguments = each(
+    ["--career", "new"],
+    ["--career", "new", "4"],
+    ["--career", "nowhere/new"],
+    ["--career", "greeting"],
+    ["--career", "mine"],
+    ["--career", "mine", "5"],
+  )
+  obstacle: Obstacle = each(
+    :nothing,
+    :no_terminal,
+    :piped_output,
+    :no_raw_mode,
+    :full_disk,
+    :failing_call(each(0..30)),
+  )
+  match obstacle {
+    :nothing => {}
+    :no_terminal => Terminal.attached = false
+    :piped_output => Terminal.has_piped_output = true
+    :no_raw_mode => Terminal.set_input_mode.answer_next(:failed(:other))
+    :full_disk => Fs.free_bytes = 10
+    :failing_call(index) => Fs.failing_calls = [index]
+  }
+
+  before = (copy Fs.files, copy Fs.folders)
+  Stdout.out.clear()
+  Stdin.after(1s, "q")
+  if main() == 0 {
+    expect Stdout.out.contains("quit")
+  } else {
+    // If the disk fails just as std opens a save's hidden draft, that stays until the next save.
+    if obstacle is :failing_call(_) {
+      Fs.files.retain((name, bytes) => not (file_trees.is_unfinished(name) and bytes.is_empty()))
+    }
+
+    expect (Fs.files, Fs.folders) == before and Log.lines.size == 1 and Terminal.mode is :normal
+  }
 }
