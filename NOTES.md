@@ -20,6 +20,7 @@
 13. Opening and closing my record changes nothing: not my claims, my credibility, my place on the chart or my career's file.
 14. A hunt that's behind me has the same line in my record, wherever I open it from.
 15. An arrow, Home, End, PgUp, PgDn, Delete, a function key or a mouse report, with any modifier, does just what it does when whole, if its pieces come within 200 ms of each other.
+16. A start that fails before showing a screen creates and changes no file.
 
 ## Other rules
 - Each batch has a million collisions.
@@ -40,6 +41,8 @@
 - The next hunt has the next number, and 0 follows 4294967295.
 - In the search, the credibility's dots are left out if its line would be too long for the window. The claims' dots then become numbers in the same way, all at once, as in ●6.
 - A career's file is legal if its claims could have been played, in order, by the rules. It holds no scores, which are worked out again on resuming. A pipe, a device or a file of over 1 MiB is refused unread.
+- A FILE that exists and is refused gets its own reason, with or without a terminal. For a missing one, the lack of a terminal comes first.
+- Only a failing disk can break rule 16. It may keep an empty hidden file beside FILE, until the next save. And if it reports an error when a new career is already in place, and then can't read that back, the career stays, since another window may have opened it.
 - Any save in another window counts as moving on, even a claim that was then withdrawn. Only opening the career there doesn't. A key that the rules refuse gets their notice, since it has nothing to save.
 - A save fails if it has waited 5 seconds, as for another game that was suspended while saving.
 - If an unsealing can't be saved, the question closes, and the notice is in the search.

@@ -40,7 +40,7 @@ Each particle's ★ line names the claim that holds its mass, or else says wheth
 ## Careers
 A single hunt always starts from 10, and writes nothing. A career is five hunts with consecutive numbers, and each starts with the credibility that the last one left. You may stake all of it, but on five claims at most.
 
-`--career FILE [HUNT]` resumes the career in FILE. If there's no FILE, it creates one, at HUNT or a random hunt. It refuses a FILE that it can't read or create, one that isn't a whole, legal career, and a HUNT that isn't that career's first. It then says why, exits with 1, and leaves FILE as it was.
+`--career FILE [HUNT]` resumes the career in FILE. If there's no FILE, it creates one, at HUNT or a random hunt. It refuses a FILE that it can't read or create, one that isn't a whole, legal career, and a HUNT that isn't that career's first. It then says why, exits with 1, and leaves FILE as it was. A start that fails before showing a screen, as when there's no terminal, creates no career.
 
 `r` opens your record from the search, the debriefing or the view of the data, and so does `n` in the debriefing. It has a line for each hunt so far. Until the present one is unsealed, its results show as "?". A particle counts as found when a confirmed claim holds its mass. Esc or `r` goes back to where you were, and once the hunt is unsealed, Enter starts the next.
 
@@ -84,7 +84,7 @@ The proofs don't cover which key does what, how the screens are drawn, or the ar
 - After every key, your claims, and whether the hunt is unsealed, are just as this game last read or saved them. No key drops a hunt that was unsealed, seals it again or changes its claims.
 - Unless you start the next hunt from it, using the record saves nothing, and leaves the hunt, your claims, your credibility and your place on the chart as they were. It closes only to the screen that it was opened from.
 - Nothing in the present hunt changes an earlier hunt's results in the record. Its own results are left out until it's unsealed, and stay the same when you go on.
-- A save counts only if its write succeeded, or the file was read back and had it. It's made on condition that the file is still as this game last read or wrote it. The only other write is the one that creates a missing file.
+- A save counts only if its write succeeded, or the file was read back and had it. It's made on condition that the file is still as this game last read or wrote it. The only other write is the one that creates a missing file. Neither happens until the game has the terminal.
 - A resumed career has the claims that were read from its file, and is sealed or unsealed as the file says. That the file reads back as it was written, and that you get back the same credibility and record, are only tested.
 
 **The truth**
@@ -102,7 +102,7 @@ The proofs don't cover which key does what, how the screens are drawn, or the ar
 - What the screens show. Whole hunts are played beside a plain model, which checks which batch each screen has, the readout, the claims and why one is refused, the question before unsealing, the verdicts, and the debriefing's numbers, truths, particles and noise (src/screens.tests). The drawing of the charts and the keys have tests of their own.
 - The record's counts and endings, and that every screen of a career fits 80 by 24. Whole careers are played beside the same model, with the record read from the search, the debriefing and the view of the data, and are resumed after each hunt.
 - That a key in pieces does what it does when whole, on every screen (src/main.tests), and that other typing is read as the terminal library reads it (src/keyboard.tests).
-- What happens on the disk: that a damaged or illegal file is refused, that only one of several games can save over the same file, and that a failing disk, a power cut or a kill leaves a whole career (src/career_file.tests, src/app.tests and test/career.stet).
+- What happens on the disk: that a damaged or illegal file is refused, that a start which fails leaves the disk as it was, that only one of several games can save over the same file, and that a failing disk, a power cut or a kill leaves a whole career (src/career_file.tests, src/app.tests, src/main.tests and test/career.stet).
 - That no particle's peak can be shared between two claims, and that a hunt's data stays the same from one version to the next, which is checked for five hunts.
 - The statistics: that the batches are independent, that the estimate is close to the true background, that a σ means what it should, and how common and strong the particles are.
 - That there are 1,000 batches of noise, and that the search of each finds its best bracket. That search ranks brackets by an approximation, from a fit of the whole batch, and then measures the winner as yours are measured. In 1,500 batches it fell short twice, by 0.1σ.

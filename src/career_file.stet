@@ -32,48 +32,72 @@ pub data Opened { file: CareerFile, current: Hunt, is_new: Bool }
 
 pub type Unusable = not_a_career | began_at(Seed)
 
-// Resumes the career in this file, or creates one if there's no file. It has to begin at the
-// `chosen` hunt, if there is one. Otherwise a new career begins at `random_hunt`.
-pub fn open(path: Path, chosen: Seed?, random_hunt: Seed) -> Opened {
-  claim if succeeds { result.file.holds(result.current) }
-  claim if succeeds {
-    result.file.seen.bytes is some(read)
+// Resumes the career in this file, which has to begin at the `chosen` hunt, if there is one.
+// Returns none if there's no file.
+pub fn resume(path: Path, chosen: Seed?) -> Opened? {
+  claim if succeeds and result is some(opened) {
+    opened.file.holds(opened.current)
+      and opened.file.seen.bytes is some(read)
       and read_file returned read
-      and json.decode_saved<Contents>(read) returned result.file.contents
+      and json.decode_saved<Contents>(read) returned opened.file.contents
   }
 
-  // Nothing that's already there is written to.
-  claim never uses files except [files.read, io.save_new]
+  claim never uses files except [files.read]
 
-  is_new = not io.exists(path) and create(path, chosen else random_hunt)
+  if not io.exists(path) { return none }
   saved = read_file(path)
   contents = json.decode_saved<Contents>(saved) catch _ { fail Unusable.not_a_career }
-  (career, current) = contents.progress.replay() else fail Unusable.not_a_career
-  if chosen is some(seed) and seed != career.first_hunt {
-    fail Unusable.began_at(career.first_hunt)
+  opened = opened_at(path, saved, contents)
+  first_hunt = opened.file.career.first_hunt
+  if chosen is some(seed) and seed != first_hunt { fail Unusable.began_at(first_hunt) }
+  opened
+}
+
+// Resumes the career in this file, or creates one if there's no file. A new career begins at the
+// `chosen` hunt, or else at `random_hunt`.
+pub fn open(path: Path, chosen: Seed?, random_hunt: Seed) -> Opened {
+  claim if succeeds { result.file.holds(result.current) }
+
+  // It has what `resume` read, or else what it has just written.
+  claim if succeeds {
+    any resume(_, _) returned some(resumed) {
+      identical(resumed.file, result.file) and identical(resumed.current, result.current)
+    }
+      or (result.file.seen.bytes is some(kept)
+        and kept == json.encode(result.file.contents).bytes
+        and io.save_new(data: kept) returned _)
   }
 
+  // Nothing that's already there is written to, and nothing can fail once the file has been made.
+  claim never uses files except [files.read, io.save_new]
+  claim if fails { io.save_new never returned _ }
+
+  if resume(path, chosen) is some(resumed) { return resumed }
+  first_hunt = chosen else random_hunt
+  progress = Progress { first_hunt, earlier: [], stakes: [], is_unsealed: false }
+  contents = Contents { revision: 0, progress }
+  saved = json.encode(contents).into_bytes()
+  created = Opened { ..opened_at(path, saved, contents), is_new: true }
+  io.save_new(path, saved, longest_wait) catch e {
+    // Another game may have just created it, and a disk can report an error when the file is
+    // already in place.
+    found = resume(path, chosen) else fail e
+    return Opened { ..found, is_new: e.reason is not :exists }
+  }
+
+  created
+}
+
+fn opened_at(path: Path, saved: [u8], contents: Contents) -> Opened {
+  (career, current) = contents.progress.replay() else fail Unusable.not_a_career
   file = CareerFile { path, seen: Snapshot { bytes: saved }, contents, career }
-  Opened { file, current, is_new }
+  Opened { file, current, is_new: false }
 }
 
 fn read_file(path: Path) -> List<u8> {
   // Reading a pipe or a terminal would wait for good.
   if io.stat(path) is some(found) and found.kind != :file { fail io.error(path, :not_file) }
   io.read(path, max_bytes)
-}
-
-// Returns false if another game has just created the file.
-fn create(path: Path, first_hunt: Seed) -> Bool {
-  progress = Progress { first_hunt, earlier: [], stakes: [], is_unsealed: false }
-  io.save_new(path, json.encode(Contents { revision: 0, progress }), longest_wait) catch e {
-    if e.reason is :exists { return false }
-
-    // A disk can report an error when the file is already in place.
-    if not io.exists(path) { fail e }
-  }
-
-  true
 }
 
 pub type Unsaved = failed | moved_on

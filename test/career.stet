@@ -14,16 +14,17 @@ fn career_in(file: Str) -> exec.Command {
 }
 
 // Opens the career, and waits for the screen to show `text`.
-fn Window.open(text: Str) -> Window {
+fn Window.open(text: Str, file: Str = "saves/mine") -> Window {
   options = exec.Start {
     input: :terminal,
     output: :terminal,
+    error: :terminal,
     rows: 24,
     columns: 80,
     input_permit: exec.any_input(),
   }
 
-  :started(child) = exec.start(career_in("saves/mine"), options) else panic("it didn't start")
+  :started(child) = exec.start(career_in(file), options) else panic("it didn't start")
   var window = Window { child, screen: tui.Pane.new(80, 24, 0) }
   window.press("", text)
   window
@@ -44,8 +45,19 @@ fn Window.kill(take self) {
   _ = exec.wait_for_end(@child)
 }
 
+// Starts the game with no terminal.
+fn expect_refusal(file: Str, reason: Str) {
+  refused = exec.run(career_in(file), timeout: 20s)
+  if refused.status is not :exited(1) or not refused.error.contains(reason) {
+    panic("it didn't refuse {file} with {reason}")
+  }
+}
+
 fn main() {
   io.make_folders("saves")
+  expect_refusal("saves/mine", "can't use the terminal")
+  if not io.list_names("saves").is_empty() { panic("a start with no terminal left a file") }
+
   var first = Window.open("4 Career"), second = Window.open("(1 of 5)")
   first.press("\r3", " 4 left")
 
@@ -67,10 +79,9 @@ fn main() {
   resumed.kill()
 
   _ = exec.run("mkfifo pipe")
-  for name in ["pipe", "saves", "nowhere/mine"] {
-    refused = exec.run(career_in(name), timeout: 20s)
-    if refused.status is not :exited(1) or not refused.error.contains(name) {
-      panic("it didn't refuse {name}")
-    }
-  }
+  for name in ["pipe", "saves"] { expect_refusal(name, name) }
+
+  // Only a start that has a terminal tries to create a file.
+  nowhere = Window.open("bump: can't use nowhere/mine: no such file or folder", "nowhere/mine")
+  if exec.wait_for_end(nowhere.child) is not :exited(1) { panic("it didn't refuse nowhere/mine") }
 }
