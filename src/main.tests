@@ -1,4 +1,5 @@
 // These tests run the real main on a fake terminal. Time is simulated, so waiting takes no time.
+import file_details
 import file_trees
 import io
 import sim
@@ -100,6 +101,16 @@ test "a file that can't be used is named in one line, and left alone" {
   Env.arguments = ["--career", name, hunt]
   expect main() == 1 and (Fs.files, Fs.folders) == before
   expect Log.lines.size == 1 and Log.lines[0].contains(name)
+}
+
+test "a folder is called a folder, under the name that was given" {
+  run_as_written()
+  io.make_folders("saves")
+  file_details.make_symlink("saves", "link")
+  name = each("saves", "link")
+  Env.arguments = ["--career", name]
+  expect main() == 1 and Log.lines == ["bump: can't use {name}: it's a folder"]
+  expect io.list_names("saves").is_empty()
 }
 
 const no_terminal = "bump: can't use the terminal: "
