@@ -113,6 +113,25 @@ test "a folder is called a folder, under the name that was given" {
   expect io.list_names("saves").is_empty()
 }
 
+test "whatever FILE is or links to, the refusal says what that is, with or without a terminal" {
+  run_as_written()
+  Fs.write_file("saves/greeting", "hello")
+  file_details.make_pipe("pipe", 0x1b6)
+  (target, reason): (Path, Str) = each(
+    ("saves", "can't use #: it's a folder"),
+    ("saves/", "can't use #: it's a folder"),
+    (".", "can't use #: it's a folder"),
+    ("pipe", "can't use #: it's a pipe, a socket or a device that can't be used here"),
+    ("/dev/null", "can't use #: it's a pipe, a socket or a device that can't be used here"),
+    ("saves/greeting", "# isn't a whole, legal career"),
+  )
+  file_details.make_symlink(target, "link")
+  name = each(Text(target.display()), "link")
+  Terminal.attached = each(true, false)
+  Env.arguments = ["--career", name]
+  expect main() == 1 and Log.lines == ["bump: {reason.replace("#", name)}"]
+}
+
 const no_terminal = "bump: can't use the terminal: "
 
 test "with no terminal, no career is created, and the next start shows the rules" {
