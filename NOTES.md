@@ -40,7 +40,7 @@
 - A particle's ★ takes the place of any mass on the axis that it lands on.
 - The next hunt has the next number, and 0 follows 4294967295.
 - In the search, the credibility's dots are left out if its line would be too long for the window. The claims' dots then become numbers in the same way, all at once, as in ●6.
-- A career's file is legal if its claims could have been played, in order, by the rules. It holds no scores, which are worked out again on resuming. A pipe, a device or a file of over 1 MiB is refused unread.
+- A career's file is legal if its claims could have been played, in order, by the rules. It holds no scores, which are worked out again on resuming. A folder, a pipe, a device or a file of over 1 MiB is refused unread. A link to one gets the same reason, under the link's name.
 - A FILE that exists and is refused gets its own reason, with or without a terminal. For a missing one, the lack of a terminal comes first.
 - Only a failing disk can break rule 16. It may keep an empty hidden file beside FILE, until the next save. And if it reports an error when a new career is already in place, and then can't read that back, the career stays, since another window may have opened it.
 - Any save in another window counts as moving on, even a claim that was then withdrawn. Only opening the career there doesn't. A key that the rules refuse gets their notice, since it has nothing to save.

@@ -96,7 +96,10 @@ fn opened_at(path: Path, saved: [u8], contents: Contents) -> Opened {
 
 fn read_file(path: Path) -> List<u8> {
   // Reading a pipe or a terminal would wait for good.
-  if io.stat(path) is some(found) and found.kind != :file { fail io.error(path, :not_file) }
+  if io.stat(path) is some(found) and found.kind != :file {
+    fail io.error(path, if found.kind == :folder { :is_folder } else { :not_file })
+  }
+
   io.read(path, max_bytes)
 }
 

@@ -79,7 +79,11 @@ fn main() {
   resumed.kill()
 
   _ = exec.run("mkfifo pipe")
-  for name in ["pipe", "saves"] { expect_refusal(name, name) }
+  expect_refusal("pipe", "bump: can't use pipe: it's a pipe, a socket or a device")
+  _ = exec.run("ln -s saves link")
+  for name in ["saves", "link"] {
+    expect_refusal(name, "bump: can't use {name}: it's a folder\n")
+  }
 
   // Only a start that has a terminal tries to create a file.
   nowhere = Window.open("bump: can't use nowhere/mine: no such file or folder", "nowhere/mine")
