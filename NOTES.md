@@ -1,7 +1,6 @@
 # Notes
 
 ## Open questions about the spec
-- The record is to have a line for the present hunt in the usual columns, but from the search, three of them would give away the sealed batch and the particles. Rule 3 comes first, so until unsealing that line has "?" for the claims confirmed, the particles found and their number, and the final credibility. Is that how it should look?
 - Some terminals send Alt and an arrow as Esc and that arrow. So Esc and then a real arrow, within a quarter of a second, can't be told from that key in pieces. Rule 15 comes first, so the two are read as Alt and the arrow, and do nothing. The same goes for Home, PgUp and the other such keys. Would you rather have both act?
 
 ## Rules that must always hold
@@ -21,6 +20,7 @@
 14. A hunt that's behind me has the same line in my record, wherever I open it from.
 15. An arrow, Home, End, PgUp, PgDn, Delete, a function key or a mouse report, with any modifier, does just what it does when whole, if its pieces come within 200 ms of each other.
 16. A start that fails before showing a screen creates and changes no file.
+17. Until a hunt is unsealed, its line in my record has "?" for the claims confirmed, the particles found and their number, and the final credibility.
 
 ## Other rules
 - Each batch has a million collisions.
@@ -37,7 +37,7 @@
 - The σs on a particle's line are for its peak, which reaches 1.4 standard deviations to each side.
 - A hunt has no particle one time in eight, and three just as often. Each adds 3.8 to 5.4 times the scatter of the background under its peak, which the readout shows as up to 0.3σ less on average.
 - A bar that runs past the top of the lower plot ends in ▲, and one past its bottom in ▼. The top is +4σ, and the bottom depends on the window's height. A bar's length is rounded to an eighth of a row first.
-- A particle's ★ takes the place of any mass on the axis that it lands on.
+- A particle's ★ takes the place of any mass on the axis that it lands on, and one claim's letter may hide another's in the same column.
 - The next hunt has the next number, and 0 follows 4294967295.
 - In the search, the credibility's dots are left out if its line would be too long for the window. The claims' dots then become numbers in the same way, all at once, as in ●6.
 - A career's file is legal if its claims could have been played, in order, by the rules. It holds no scores, which are worked out again on resuming. A folder, a pipe, a device or a file of over 1 MiB is refused unread. A link to one gets the same reason, under the link's name.

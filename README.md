@@ -7,7 +7,7 @@ A terminal game. You have a million invented collisions, plotted by mass, and th
     tmp/main 4      # hunt number 4, which has the same data each time
     tmp/main --career mine.json     # start or resume a career
 
-It needs a terminal of at least 80 columns by 24 rows.
+It needs a terminal of at least 80 columns by 24 rows. The upper plot needs color: without it, as with NO_COLOR, it has false gaps, and some bars are too short.
 
 | Key | What it does |
 |-|-|
@@ -56,7 +56,7 @@ The career is over after the fifth hunt, or sooner if one leaves you under 2. Un
 
 Each claim, withdrawal, unsealing and start of a hunt is saved before the screen shows it. So you can quit at any time, and resume in the search, or in the debriefing if the hunt was unsealed. If a save fails, the key has no effect, and you can try again. If the career has moved on in another window, the key has no effect either, and you have to quit and resume it.
 
-FILE holds your first hunt's number, your claims and what you've unsealed, and nothing of the data or the particles. The game doesn't stop you from restoring an old copy of FILE, editing it into another legal career, or looking ahead by playing a hunt's number alone.
+FILE holds your first hunt's number, your claims and what you've unsealed, and nothing of the data or the particles. The game doesn't stop you from restoring an old copy of FILE, editing it into another legal career, or looking ahead by playing a hunt's number alone. A hard link to FILE counts as a copy, and isn't the same career open twice.
 
 ## What's proved
 The proofs don't cover which key does what, how the screens are drawn, or the arithmetic that turns collisions into a σ. Those are only tested. Nor do they rule out a crash.
@@ -108,4 +108,4 @@ The proofs don't cover which key does what, how the screens are drawn, or the ar
 - That there are 1,000 batches of noise, and that the search of each finds its best bracket. That search ranks brackets by an approximation, from a fit of the whole batch, and then measures the winner as yours are measured. In 1,500 batches it fell short twice, by 0.1σ.
 
 ## What's checked at run time
-Indexes and arithmetic that aren't proved safe, that each estimate is a finite number, that the screens which follow unsealing have an unsealed hunt, and that the record has a career and a screen to go back to.
+Indexes and arithmetic that aren't proved safe, that each estimate is a finite number, that the screens which follow unsealing have an unsealed hunt, that the record has a career and a screen to go back to, and that only a career's start is refused because of a file.
