@@ -151,6 +151,10 @@ test "a key stays whole if the game is busy while its second piece arrives" {
   expect_read_as([(0s, "!\x1b"), (150ms, "[1;2C")], [(0s, "!\x1b[1;2C")])
 }
 
+test "the time that the game spends busy doesn't turn Alt-1 into Esc and 1" {
+  expect_read_as([(0s, "!\x1b"), (10ms, "1")], [(0s, "!\x1b1")])
+}
+
 test "a paste is never read as keys, and always ends, however late the rest of a marker is" {
   pause = each(121ms, 271ms, 2s)
   pieces: List<Piece> = [(0s, "\x1b"), (pause, "[200~1\x1b[C2\x1b"), (pause, "[201~x")]
