@@ -117,6 +117,7 @@ table Typed | text: Str {
   enter     | "\r"
   capital   | "O"
   accented  | "é"
+  busy      | "!\x1b"
 }
 
 // These lie on each side of term_ui's two timeouts, and of ours.
