@@ -12,6 +12,9 @@ import extra/tui { Event, InputParser }
 // machine some room on both sides.
 const longest_pause = 250ms
 
+// After this long, extra/tui reads Esc and another key as two, and not as Alt with that key.
+const alt_pause = 50ms
+
 // Like `ui.run`, but the view gets a key that came in pieces as that one key.
 pub fn run<S: Copy + Owned>(
   edit state: S,
@@ -46,31 +49,36 @@ WholeKeys is ScreenIo {
 
 shared port Keys = Keyboard { receive, deadline, time_out, take_ready }
 
-data Arrival { byte: u8, time: MonotonicTime }
+// A byte, and the pause that came before it.
+data Arrival { byte: u8, pause: Duration }
 
 // Bytes are `held` while they could be the front of a long key. If they are one, `parser` gets them
-// all at once. If not, it gets them with the pauses that they came with, which tell Esc and then 1
-// from Alt-1. `parsed_until` is when the last byte that it got had arrived.
+// all at once. If not, it gets them with their pauses, which tell Esc and then 1 from Alt-1.
+//
+// `pause` is how long after `last_heard` a read last found nothing. The time between two reads
+// won't do, since bytes that came together can wait while the game is busy.
 type Keyboard {
   held: List<Arrival> = [],
   parser: InputParser,
-  parsed_until: MonotonicTime,
   ready: List<u8> = [],
+  last_heard: MonotonicTime,
+  pause: Duration = 0s,
 }
 
 fn Keyboard.new(now: MonotonicTime) -> Keyboard {
-  Keyboard { parser: InputParser.new(ui.Options {}.max_paste_bytes), parsed_until: now }
+  Keyboard { parser: InputParser.new(ui.Options {}.max_paste_bytes), last_heard: now }
 }
 
 fn Keyboard.receive(edit self, bytes: [u8], now: MonotonicTime) {
+  @last_heard = now
   for byte in bytes {
-    @held.push(Arrival { byte, time: now })
+    @held.push(Arrival { byte, pause: replace(edit @pause, 0s) })
     while not @held.is_empty() {
       front = @held.map(arrival => arrival.byte)
       match long_key_in(front) {
         :unfinished => break
         :finished => {
-          @parse(front, @held[0].time, now)
+          @parse(@held[0].pause, front)
           @held.clear()
         }
         :impossible => @release_first()
@@ -81,13 +89,15 @@ fn Keyboard.receive(edit self, bytes: [u8], now: MonotonicTime) {
 
 // Returns when to call `time_out`, if no more bytes have come by then.
 fn Keyboard.deadline(self) -> MonotonicTime? {
-  if @held.last() is some(last) { return last.time + longest_pause }
-  @parsed_until + try @parser.next_timeout()
+  if @held.is_empty() { return @last_heard + try @parser.next_timeout() }
+  @last_heard + if @pause < alt_pause { alt_pause } else { longest_pause }
 }
 
 fn Keyboard.time_out(edit self, now: MonotonicTime) {
+  @pause = now - @last_heard
+  if @pause < longest_pause and not @held.is_empty() { return }
   while not @held.is_empty() { @release_first() }
-  @wait_until(now)
+  @parse_pause(@pause)
 }
 
 fn Keyboard.take_ready(edit self, max_bytes: Size) -> List<u8> {
@@ -97,19 +107,17 @@ fn Keyboard.take_ready(edit self, max_bytes: Size) -> List<u8> {
 
 fn Keyboard.release_first(edit self) {
   first = @held.remove(0)
-  @parse([first.byte], first.time, first.time)
+  @parse(first.pause, [first.byte])
 }
 
-fn Keyboard.parse(edit self, bytes: [u8], began: MonotonicTime, ended: MonotonicTime) {
-  @wait_until(began)
+fn Keyboard.parse(edit self, pause: Duration, bytes: [u8]) {
+  @parse_pause(pause)
   @parser.push(bytes)
-  @parsed_until = ended
   @collect_events()
 }
 
-// Tells the parser that nothing came before this time.
-fn Keyboard.wait_until(edit self, time: MonotonicTime) {
-  if @parser.next_timeout() is some(timeout) and time - @parsed_until >= timeout {
+fn Keyboard.parse_pause(edit self, pause: Duration) {
+  if @parser.next_timeout() is some(timeout) and pause >= timeout {
     @parser.flush()
     @collect_events()
   }

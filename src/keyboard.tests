@@ -41,7 +41,8 @@ fn heard_by(reader: Reader, pieces: [Piece]) -> List<Heard> {
     Stdin.after(time, bytes)
   }
 
-  Stdin.after(time + 2s, ".")
+  // This waits out the busy time too, or an Esc could take it for Alt-. and the view wouldn't quit.
+  Stdin.after(time + 2s + 1s * pieces.sum(((_, bytes)) => bytes.count("!")), ".")
   _ = terminal.full_screen(1s, screen => with ScreenIo = screen.io() {
     match reader {
       :ours => run(edit heard, (edit draft, edit provider) => with ui.View = edit provider {
