@@ -1,6 +1,7 @@
 // Plays careers through their screens, on a fake disk.
 import io
 import system { FakeDisk }
+import ./career_file { one_claim_in_hunt_4 }
 import ./player { Game, end, left, prose, up }
 import ./stakes { Stake }
 
@@ -26,6 +27,12 @@ fn new_career(first_hunt: u32 = 4) -> Game {
 fn resumed_screen() -> Text {
   var game = Game.career()
   game.press("")
+}
+
+test "a claim is saved in just these bytes" {
+  var game = new_career()
+  _ = game.press_on(3932, 3956, "3")
+  expect Fs.files["saves/career"] == one_claim_in_hunt_4.bytes
 }
 
 test "resuming shows the search, with the same claims under the same letters" {
@@ -73,6 +80,17 @@ test "while the folder is away no key has any effect, and then they work again" 
 
   io.rename("away", "saves")
   expect game.press("uy\r\r").contains("credibility 10 → 17")
+}
+
+test "a window that shrinks keeps the question, and can't answer it" {
+  var game = new_career()
+  question = game.press_on(3932, 3956, "3u")
+  saved = copy Fs.files
+  game.session.resize((79, 24))
+  expect game.press("").contains("The game needs 80 columns and 24 rows.")
+  _ = game.press("y")
+  game.session.resize((80, 24))
+  expect game.press("") == question and Fs.files == saved
 }
 
 // Each claim is its lower mass, its upper mass and its key. Returns the screen.

@@ -14,6 +14,9 @@ test "a missing file is created at once, at the chosen hunt or else the random o
   expect not resumed.is_new and resumed.current.seed == first and Fs.files == before
 }
 
+// The file of a new career, after a press conference on 3932–3956.
+pub const one_claim_in_hunt_4 = `{"revision":1,"progress":{"first_hunt":4,"earlier":[],"stakes":[{"bracket":{"start":3732,"end":3756},"venue":"press_conference"}],"is_unsealed":false}}`
+
 const in_hunt_5 = `{"revision":4,"progress":{"first_hunt":4,"earlier":[[{"bracket":{"start":3732,"end":3756},"venue":"press_conference"}]],"stakes":[{"bracket":{"start":800,"end":816},"venue":"paper"}],"is_unsealed":false}}`
 
 test "a saved career resumes, but only from its first hunt's number" {

@@ -8,6 +8,7 @@ import system { FakeDisk, FakeEnv, FakeLog, FakeStdin, FakeStdout }
 import tasks
 import unix { FakeTerminal }
 import extra/tui
+import ./career_file { one_claim_in_hunt_4 }
 import ./slow_link { LongKey, PauseMs, Piece, in_pieces, total_time }
 
 with Env = FakeEnv.new(),
@@ -132,6 +133,35 @@ test "whatever FILE is or links to, the refusal says what that is, with or witho
   expect main() == 1 and Log.lines == ["bump: {reason.replace("#", name)}"]
 }
 
+test "a file of 1 MiB is resumed, and one that's a byte longer is refused" {
+  run_as_written()
+  Env.arguments = ["--career", "big"]
+  Fs.write_file("big", one_claim_in_hunt_4.pad_end(1_048_576))
+  expect screen_after([]).contains(" 4 left")
+
+  too_large = one_claim_in_hunt_4.pad_end(1_048_577)
+  Fs.write_file("big", too_large)
+  expect main() == 1 and Log.lines == ["bump: can't use big: it's too large"]
+  expect Fs.files["big"] == too_large.bytes
+}
+
+test "a link to nothing is refused, and a link to a career is saved through" {
+  run_as_written()
+  file_details.make_symlink("mine", "link")
+  Env.arguments = ["--career", "link", "4"]
+  expect main() == 1 and Log.lines == ["bump: can't use link: no such file or folder"]
+  expect io.list_names(".") == ["link"]
+
+  Fs.write_file("mine", one_claim_in_hunt_4)
+  Env.arguments = ["--career", "link"]
+  Stdin.after(1s, "\txq")
+  expect main() == 0 and file_details.link_target("link") == "mine".bytes
+
+  Env.arguments = ["--career", "mine"]
+  screen = screen_after([])
+  expect screen.contains("No claims yet.") and screen.contains(" 10 left")
+}
+
 const no_terminal = "bump: can't use the terminal: "
 
 test "with no terminal, no career is created, and the next start shows the rules" {
@@ -238,6 +268,22 @@ test "Esc alone acts within 400 ms, and a key that follows it acts at once" {
   escape: List<Piece> = [(0s, "\rr"), (1s, "\x1b")]
   screen = screen_after(escape + later, wait)
   expect screen.contains(" {bracket} GeV") and screen.contains(" {left} left")
+}
+
+test "Esc and then a whole arrow are one Alt key, unless they're over a quarter of a second apart" {
+  run_as_written()
+  Env.arguments = ["--career", "mine", "4"]
+  (pause, shown) = each((150ms, "Your record"), (400ms, " 776–904 GeV"))
+  expect screen_after([(0s, "\rr"), (1s, "\x1b"), (pause, "\x1b[C")]).contains(shown)
+}
+
+test "a paste clears a notice, and does nothing else" {
+  run_as_written()
+  Env.arguments = ["4"]
+  search = screen_after([(0s, "\r")])
+  expect screen_after([(0s, "\rx")]).contains("There's no claim in the bracket.")
+  expect screen_after([(0s, "\rx"), (1s, "\x1b[200~3uy\x1b[201~")]) == search
+  expect search.contains(" 10 left")
 }
 
 // The keys that lead to each screen of a new career. A claim stands on all but the rules.

@@ -152,6 +152,34 @@ test "the debriefing names a particle that was missed, or says that there was no
   expect empty.press("uy").contains("There was no particle.")
 }
 
+test "a single hunt's score is followed by a remark" {
+  (seed, claims, ending): (u32, List<(Int, Int, Str)>, Str) = each(
+    (4, [(1000, 1016, "3"), (2000, 2016, "1")], "2  Your emails go unanswered."),
+    (4, [(1000, 1016, "3")], "4  There is talk in the canteen."),
+    (4, [], "10  Nobody has noticed you."),
+    (4, [(3932, 3956, "2")], "16  You are offered a chair."),
+    (5, [(2596, 2612, "3"), (3472, 3488, "1")], "21  You are offered a chair."),
+    (6, [(288, 304, "1"), (1116, 1132, "1"), (1572, 1588, "1")], "22  Stockholm is on the phone."),
+  )
+  var game = Game.new(seed)
+  for (low, high, key) in claims { _ = game.press_on(low, high, key) }
+  screen = game.press("uy" + "\r\r".repeat(claims.size))
+  expect screen.lines()[0] == " Hunt {seed}  debriefing  credibility 10 → {ending}"
+}
+
+test "Space goes on through the verdicts, without waiting for the collisions" {
+  var game = Game.new(4)
+  expect game.press_on(3932, 3956, "3uy").contains("The sealed collisions are coming in…")
+  expect game.press(" ").contains("5.1σ: CONFIRMED")
+  expect game.press(" ").contains("debriefing  credibility 10 → 17")
+}
+
+test "Esc returns from the review to the debriefing" {
+  var game = Game.new(4)
+  debriefing = game.press_on(3932, 3956, "3uy\r\r")
+  expect game.press("v").contains("sealed batch") and game.press("\x1b") == debriefing
+}
+
 // What a debriefing says: the final credibility, each claim's verdict and truth, and each
 // particle's mass and what became of it.
 data Summary { credibility: Int, claims: List<Text>, particles: List<Text> }
@@ -305,6 +333,13 @@ test "the rules fit on the smallest screen, and reading them changes nothing" {
   expect rules.contains("you lose your stake") and not rules.contains("…")
   expect rules.words().list().join(" ").contains("Leave at least 32 GeV between any two claims.")
   expect game.press("\r") == before
+}
+
+test "Enter, Space and Esc each leave the rules for the search" {
+  var game = Game.new(4)
+  search = game.press("")
+  expect game.press("?").contains("HUNT FOR THE BUMP")
+  expect game.press(each("\r", " ", "\x1b")) == search
 }
 
 test "a window that's too small says so, and takes no key but q" {
