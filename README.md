@@ -108,4 +108,4 @@ The proofs don't cover which key does what, how the screens are drawn, or the ar
 - That there are 1,000 batches of noise, and that the search of each finds its best bracket. That search ranks brackets by an approximation, from a fit of the whole batch, and then measures the winner as yours are measured. In 1,500 batches it fell short twice, by 0.1σ.
 
 ## What's checked at run time
-Indexes and arithmetic that aren't proved safe, that each estimate is a finite number, that the screens which follow unsealing have an unsealed hunt, that the record has a career and a screen to go back to, and that only a career's start is refused because of a file.
+Indexes and arithmetic that aren't proved safe, that each estimate is a finite number, that the screens which follow unsealing have an unsealed hunt, and that the record has a career and a screen to go back to.

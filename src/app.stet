@@ -55,15 +55,29 @@ pub spec fn App.is_same_behind_record(self, earlier: App) -> Bool {
       or earlier.screen == :record(@screen))
 }
 
-// A new career opens on the rules, and a hunt that was unsealed skips its verdicts.
-pub fn App.resume(take opened: Opened) -> App {
-  claim identical(result.hunt, opened.current) and identical(result.file, some(opened.file))
+pub type Start = single_hunt(Seed) | new_career(Opened) | resumed_career(Opened)
+
+// A game opens on the rules unless it's resumed, and a hunt that was unsealed skips its verdicts.
+pub fn App.start(take start: Start) -> App {
+  claim if start is :new_career(opened) | :resumed_career(opened) {
+    identical(result.hunt, opened.current) and identical(result.file, some(opened.file))
+  }
+
   claim if result.hunt.results() is some(results) {
     result.trials is some(trials) and identical(trials.quiet.background, results.nature.background)
   }
 
-  var app = App { hunt: opened.current, lens: Lens.new(), file: opened.file }
-  if opened.is_new { app.screen = :briefing }
+  screen: Screen = if start is :resumed_career(_) { :search } else { :briefing }
+  var app = match take start {
+    :single_hunt(seed) => App { hunt: Hunt.new(seed), lens: Lens.new(), screen }
+    :new_career(opened) | :resumed_career(opened) => App {
+      hunt: opened.current,
+      lens: Lens.new(),
+      screen,
+      file: opened.file,
+    }
+  }
+
   if app.hunt.results() is some(results) {
     app.trials = Trials.new(results.nature, app.hunt.seed)
     app.screen = :debriefing

@@ -417,7 +417,7 @@ test "whatever two windows and the disk do, each hunt that was unsealed counts o
     }
   }
 
-  last = career_file.open("saves/career", none, 0)
+  last = career_file.resume("saves/career", none) else panic("it was created")
   counted = if last.current.is_unsealed {
     last.file.career.record(last.current)
   } else {

@@ -28,7 +28,7 @@ pub spec fn CareerFile.holds(self, current: Hunt) -> Bool {
   @contents.progress.describes(@career, current) and @career.is_at(current)
 }
 
-pub data Opened { file: CareerFile, current: Hunt, is_new: Bool }
+pub data Opened { file: CareerFile, current: Hunt }
 
 pub type Unusable = not_a_career | began_at(Seed)
 
@@ -53,45 +53,31 @@ pub fn resume(path: Path, chosen: Seed?) -> Opened? {
   opened
 }
 
-// Resumes the career in this file, or creates one if there's no file. A new career begins at the
-// `chosen` hunt, or else at `random_hunt`.
-pub fn open(path: Path, chosen: Seed?, random_hunt: Seed) -> Opened {
-  claim if succeeds { result.file.holds(result.current) }
-
-  // It has what `resume` read, or else what it has just written.
+// Begins a career in a new file. It fails if there's a file already.
+pub fn create(path: Path, first_hunt: Seed) -> Opened {
   claim if succeeds {
-    any resume(_, _) returned some(resumed) {
-      identical(resumed.file, result.file) and identical(resumed.current, result.current)
-    }
-      or (result.file.seen.bytes is some(kept)
-        and kept == json.encode(result.file.contents).bytes
-        and io.save_new(data: kept) returned _)
+    result.file.holds(result.current)
+      and result.file.seen.bytes is some(kept)
+      and kept == json.encode(result.file.contents).bytes
+      and io.save_new(data: kept) returned _
   }
 
   // Nothing that's already there is written to, and nothing can fail once the file has been made.
-  claim never uses files except [files.read, io.save_new]
+  claim never uses files except [io.save_new]
   claim if fails { io.save_new never returned _ }
 
-  if resume(path, chosen) is some(resumed) { return resumed }
-  first_hunt = chosen else random_hunt
   progress = Progress { first_hunt, earlier: [], stakes: [], is_unsealed: false }
   contents = Contents { revision: 0, progress }
   saved = json.encode(contents).into_bytes()
-  created = Opened { ..opened_at(path, saved, contents), is_new: true }
-  io.save_new(path, saved, longest_wait) catch e {
-    // Another game may have just created it, and a disk can report an error when the file is
-    // already in place.
-    found = resume(path, chosen) else fail e
-    return Opened { ..found, is_new: e.reason is not :exists }
-  }
-
+  created = opened_at(path, saved, contents)
+  io.save_new(path, saved, longest_wait)
   created
 }
 
 fn opened_at(path: Path, saved: [u8], contents: Contents) -> Opened {
   (career, current) = contents.progress.replay() else fail Unusable.not_a_career
   file = CareerFile { path, seen: Snapshot { bytes: saved }, contents, career }
-  Opened { file, current, is_new: false }
+  Opened { file, current }
 }
 
 fn read_file(path: Path) -> List<u8> {

@@ -4,14 +4,18 @@ import ./career { stake_on }
 
 with Fs, Disk, FileInfo, FileControl = FakeDisk.new()
 
-test "a missing file is created at once, at the chosen hunt or else the random one" {
-  (chosen, first): (Seed?, Seed) = each((some(4), 4), (none, 77))
-  created = open("career", chosen, 77)
-  expect created.is_new and created.current.seed == first and created.current.credibility == 10
+fn new_game() -> Opened { create("career", 4) }
+
+fn resumed(chosen: Seed? = none) -> Opened { resume("career", chosen) else panic("there's a file") }
+
+test "a career is created at once, and resuming it changes nothing" {
+  first: Seed = each(4, 77)
+  expect resume("career", each(some(first), none)) is none
+  created = create("career", first)
+  expect created.current.seed == first and created.current.credibility == 10
 
   before = copy Fs.files
-  resumed = open("career", each(some(first), none), 99)
-  expect not resumed.is_new and resumed.current.seed == first and Fs.files == before
+  expect resumed(each(some(first), none)).current.seed == first and Fs.files == before
 }
 
 // The file of a new career, after a press conference on 3932–3956.
@@ -21,14 +25,14 @@ const in_hunt_5 = `{"revision":4,"progress":{"first_hunt":4,"earlier":[[{"bracke
 
 test "a saved career resumes, but only from its first hunt's number" {
   Fs.write_file("career", in_hunt_5)
-  current = open("career", 4, 0).current
+  current = resumed(4).current
   expect current.seed == 5 and current.credibility == 17 and current.unspent() == 13
-  expect open("career", 5, 0) fails Unusable.began_at(4)
+  expect resume("career", 5) fails Unusable.began_at(4)
 }
 
 fn expect_refused(contents: Str) {
   Fs.write_file("career", contents)
-  expect open("career", none, 0) fails Unusable.not_a_career
+  expect resume("career", none) fails Unusable.not_a_career
   expect Fs.files.size == 1 and Fs.files["career"] == contents.bytes
 }
 
@@ -58,27 +62,9 @@ test "nor does a file with something wrong in it" {
 test "a file that can't be read isn't taken for a missing one" {
   Fs.write_file("career", in_hunt_5)
   Fs.denied = ["career"]
-  expect open("career", none, 0) fails io.Error { reason: :denied, .. }
+  expect resume("career", none) fails io.Error { reason: :denied, .. }
   expect Fs.files["career"] == in_hunt_5.bytes
 }
-
-test "if creating a career fails, it leaves no file" {
-  Fs.failing_changes = [each(0..10)]
-  _ = open("career", 4, 0) catch _ {
-    expect not Fs.files.has("career")
-    return
-  }
-
-  expect open("career", none, 0).current.seed == 4
-}
-
-test "games that start at the same time share one career" {
-  games = simulate(only: [], () => tasks.map_index(3, index => open("career", none, Seed(index))))
-  expect games.count(game => game.is_new) == 1
-  expect games.all(game => game.current.seed == games[0].current.seed)
-}
-
-fn new_game() -> Opened { open("career", 4, 0) }
 
 fn Opened.save(edit self) { @file.save(@file.career, @current) }
 
@@ -91,11 +77,11 @@ test "each save is there to be resumed" {
   var game = new_game()
   game.save_claim(1000)
   game.save_claim(2000)
-  expect new_game().current.stakes == game.current.stakes
+  expect resumed().current.stakes == game.current.stakes
 }
 
 test "a game can't save over another's change, even the same one or one that was undone" {
-  var first = new_game(), second = new_game()
+  var first = new_game(), second = resumed()
   first.save_claim(1000)
   if each(false, true) {
     first.current.withdraw(0)
@@ -122,13 +108,13 @@ test "whichever call the disk fails, a save either lasts or changes nothing and 
   game.current.unseal()
   Fs.failing_calls = [each(0..40)]
   game.save() catch e {
-    expect e == Unsaved.failed and not new_game().current.is_unsealed
+    expect e == Unsaved.failed and not resumed().current.is_unsealed
     game.save()
   }
 
   Fs.failing_calls = []
   Disk.restart(each(0..4))
-  expect new_game().current.is_unsealed
+  expect resumed().current.is_unsealed
 }
 
 test "on a disk that stops syncing, a save is reported just as the file has it" {
@@ -136,7 +122,7 @@ test "on a disk that stops syncing, a save is reported just as the file has it" 
   game.current.unseal()
   Fs.syncs_before_failure = each(0..3)
   game.save() catch _ { is_saved = false }
-  expect new_game().current.is_unsealed == is_saved
+  expect resumed().current.is_unsealed == is_saved
 }
 
 test "a power cut during a save leaves a whole career, which has the change if that was reported" {
@@ -145,12 +131,11 @@ test "a power cut during a save leaves a whole career, which has the change if t
   Disk.power_loss_after = each(0..10)
   game.save() catch _ { is_saved = false }
   Disk.restart(each(0..10))
-  resumed = new_game()
-  expect not resumed.is_new and (resumed.current.is_unsealed or not is_saved)
+  expect resumed().current.is_unsealed or not is_saved
 }
 
 test "of several games that save at the same time, exactly one does" {
-  games = [new_game(), new_game(), new_game()]
+  games = [new_game(), resumed(), resumed()]
   problems = simulate(only: [], () => tasks.map_index(3, index => {
     var game = copy games[index], problem: Unsaved? = none
     game.current.stake(stake_on(1000 + index, 1016, :seminar)) catch _ { panic("it's legal") }
@@ -160,5 +145,5 @@ test "of several games that save at the same time, exactly one does" {
 
   expect problems.count(problem => problem == :moved_on) == 2
   winner = problems.find(none) else panic("one was saved")
-  expect new_game().current.stakes == [stake_on(1000 + winner, 1016, :seminar)]
+  expect resumed().current.stakes == [stake_on(1000 + winner, 1016, :seminar)]
 }

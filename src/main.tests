@@ -83,6 +83,44 @@ test "a career is resumed from its file" {
   expect main() == 0 and Stdout.out.contains(" Hunt 4") and Stdout.out.contains(" 4 left")
 }
 
+test "a new career opens on the rules, at the chosen hunt or else a random one" {
+  run_as_written()
+  Random.below.answer_next(77)
+  (arguments, title): (List<Text>, Str) =
+    each((["--career", "mine", "4"], "Hunt 4 (1 of 5)"), (["--career", "mine"], "Hunt 77 (1 of 5)"))
+  Env.arguments = arguments
+  expect screen_after([]).contains("HUNT FOR THE BUMP")
+  expect screen_after([]).contains(title)
+}
+
+test "if creating a career fails, it leaves no file, and otherwise it opens on the rules" {
+  Fs.failing_changes = [each(0..10)]
+  start = create_career("mine", 4, 4) catch _ {
+    expect not Fs.files.has("mine")
+    return
+  }
+
+  expect start is :new_career(_) and career_file.resume("mine", none)?.current.seed == 4
+}
+
+test "games that start at the same time share one career, and one of them shows the rules" {
+  starts = simulate(only: [], () => {
+    tasks.map_index(3, index => create_career("mine", none, Seed(index)))
+  })
+
+  apps = starts.map(start => App.start(start))
+  expect apps.count(app => app.screen == :briefing) == 1
+  expect apps.all(app => app.hunt.seed == apps[0].hunt.seed)
+}
+
+test "a career that appears during a start is resumed or refused, even on a full disk" {
+  Fs.write_file("mine", one_claim_in_hunt_4)
+  if each(false, true) { Fs.free_bytes = 0 }
+  expect create_career("mine", 4, 4) is :resumed_career(_)
+  expect create_career("mine", 5, 5) fails Unusable.began_at(4)
+  expect Fs.files.size == 1 and Fs.files["mine"] == one_claim_in_hunt_4.bytes
+}
+
 test "a file that can't be used is named in one line, and left alone" {
   run_as_written()
   saved = saved_career()

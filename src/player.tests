@@ -1,7 +1,7 @@
 // Plays the game with no terminal, for the tests of its screens.
 import extra/term_ui as ui
 import extra/tui { Frame }
-import ./app { App }
+import ./app { App, Start }
 import ./career_file
 import ./spectrum { Bracket }
 import ./view
@@ -21,8 +21,12 @@ pub fn Game.new(seed: u32, size: (Int, Int) = (80, 24)) -> Game {
 
 // Plays as `--career saves/career` would, with this hunt's number if there is one.
 pub fn Game.career(first_hunt: u32? = none, size: (Int, Int) = (80, 24)) -> Game {
-  opened = career_file.open("saves/career", first_hunt, 0)
-  Game { app: App.resume(opened), session: ui.Session.new(size) }
+  start: Start = match career_file.resume("saves/career", first_hunt) {
+    some(opened) => :resumed_career(opened)
+    none => :new_career(career_file.create("saves/career", first_hunt else 0))
+  }
+
+  Game { app: App.start(start), session: ui.Session.new(size) }
 }
 
 pub fn Game.frame(edit self) -> Frame {
