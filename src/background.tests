@@ -1,5 +1,6 @@
 import random
 import ./nature { Nature }
+import ./spectrum { flat_batch }
 
 fn bracket_at(start: Int, size: Int) -> Bracket { Bracket { start, end: start + size } }
 
@@ -10,8 +11,6 @@ fn noise(seed: Int) -> (Nature, Batch) {
   batch = quiet.collide(edit rng)
   (quiet, batch)
 }
-
-fn flat_batch(count: Count) -> Batch { Batch { counts: List.filled(channel_count, count) } }
 
 test "significance agrees with values worked out by hand" {
   expect significance(100, 100.0) == 0.0

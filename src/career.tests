@@ -1,9 +1,4 @@
-import ./spectrum { Bracket }
-import ./stakes { Venue }
-
-pub fn stake_on(low: Int, high: Int, venue: Venue) -> Stake {
-  Stake { bracket: Bracket { start: low - 200, end: high - 200 }, venue }
-}
+import ./stakes { stake_on }
 
 fn finished(take hunt: Hunt, stakes: [Stake]) -> Hunt {
   for stake in stakes { hunt.stake(stake) }

@@ -1,6 +1,6 @@
 import system { FakeDisk }
 import tasks
-import ./career { stake_on }
+import ./stakes { stake_on }
 
 with Fs, Disk, FileInfo, FileControl = FakeDisk.new()
 

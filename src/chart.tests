@@ -1,11 +1,16 @@
+import ./spectrum { Count, flat_batch }
+
 // Draws 100 collisions in each channel, except for `count` in the middle of the bracket.
-fn spike(count: spectrum.Count) -> List<Text> {
-  var lens = Lens.new(), frame = Frame.new((17, 18))
+fn spike_chart(count: Count, rows: Int) -> Frame {
+  var lens = Lens.new(), frame = Frame.new((17, rows)), batch = flat_batch(100)
   for _ in 0..6 { lens.halve_bins() }
-  var batch = Batch { counts: List.filled(channel_count, spectrum.Count(100)) }
   batch.counts[lens.bracket().start + 1] = count
   draw(edit frame, batch, lens, [], [])
-  frame.text().lines().map(line => "{line.trim_end()}")
+  frame
+}
+
+fn spike(count: Count) -> List<Text> {
+  spike_chart(count, 18).text().lines().map(line => "{line.trim_end()}")
 }
 
 test "a spike of 2.9 sigma rises above the rest, and the background around it stays flat" {
@@ -44,7 +49,7 @@ test "a dip leaves a dash where the background is, and hangs below zero" {
 }
 
 test "the background that's drawn leaves out a claim, wherever the bracket is" {
-  flat = Batch { counts: List.filled(channel_count, spectrum.Count(100)) }
+  flat = flat_batch(100)
   var spiked = copy flat
   spiked.counts[3000] = 50_000
   window = Window.around(Lens.new(), 72)
@@ -98,7 +103,7 @@ fn expect_spike_in_place(lens: Lens, columns: Int, place: Int) {
   other = (channel + 2048) % 4096
   claims = [other, channel].map(start => Bracket { start, end: start + 1 })
   peak = Bracket { start: max(channel - 3, 0), end: min(channel + 4, 4096) }
-  var batch = Batch { counts: List.filled(4096, spectrum.Count(100)) }
+  var batch = flat_batch(100)
   batch.counts[channel] = 50_000
   batch.counts[other] = 40_000
 
@@ -147,15 +152,9 @@ fn ink_in(glyph: Str, style: Style) -> Int {
   if style.reverse { 8 - eighths } else { eighths }
 }
 
-// Draws `count` in one channel, with 100 in the others, and reads its bar as a player would:
-// against the scale at the side.
-fn expect_honest_bar(count: spectrum.Count, rows: Int) {
-  var lens = Lens.new(), frame = Frame.new((17, rows))
-  for _ in 0..6 { lens.halve_bins() }
-  var batch = Batch { counts: List.filled(channel_count, spectrum.Count(100)) }
-  batch.counts[lens.bracket().start + 1] = count
-  draw(edit frame, batch, lens, [], [])
-
+// Reads a spike's bar as a player would: against the scale at the side.
+fn expect_honest_bar(count: Count, rows: Int) {
+  frame = spike_chart(count, rows)
   lines = frame.text().lines()
   top = lines.find_where(line => line.starts_with("    +4σ┤")) else panic("there's no scale")
   zero = lines.find_last_where(line => line.starts_with("      0┤")) else panic("there's no zero")
@@ -220,7 +219,7 @@ test "claims and stars leave each number whole, and hide only those that they la
   claimed: Places,
   starred: Places,
 ) {
-  batch = Batch { counts: List.filled(4096, spectrum.Count(100)) }
+  batch = flat_batch(100)
   var plain = Frame.new((80 + Int(extra_columns), 18)), marked = copy plain
   window = Window.around(lens, plain.columns - gutter)
   draw(edit plain, batch, lens, [], [])

@@ -1,6 +1,6 @@
 import ./nature { Particle }
-import ./spectrum { Count }
-import ./stakes { Venue }
+import ./spectrum { flat_batch }
+import ./stakes { stake_on }
 
 // Returns this hunt with all that's hidden replaced. That includes its number, from which the rest
 // could be worked out.
@@ -19,15 +19,43 @@ pub fn with_particles(hunt: Hunt, particles: List<Particle>) -> Hunt {
 // Returns the sealed batch and the truth, without relying on `results`.
 pub fn secrets_of(hunt: Hunt) -> (Batch, Nature) { (hunt.sealed, hunt.nature) }
 
+// Moving any one collision changes this.
+fn fingerprint(batch: Batch) -> Int {
+  List.filled_by(4096, channel => channel * channel * batch.counts[channel]).sum()
+}
+
+// Returns a batch of 244 collisions in each channel, with the other 576 at these masses.
+fn batch_with(bumps: [(Int, Int)]) -> Batch {
+  var batch = flat_batch(244)
+  for (mass, extra) in bumps { batch.counts[mass - 200] += extra }
+  batch
+}
+
+// Returns the bumps of 3 sigma or more that a patient player would find, best first.
+fn tempting_bumps(hunt: Hunt) -> List<Bracket> {
+  curve = background.Background.fit(hunt.open, [])
+  var candidates = List<(F64, Bracket)>()
+  for size in [4, 8, 12, 16, 24, 32] {
+    for start in 0..=4096 - size by 2 {
+      bracket = Bracket { start, end: start + size }
+      expected = curve.expected(bracket.start, bracket.end)
+      sigma = background.significance(hunt.open.count_in(bracket), expected)
+      if sigma >= 3.0 { candidates.push((sigma, bracket)) }
+    }
+  }
+
+  var bumps = List<Bracket>()
+  for (_, bracket) in candidates.sorted_by(((sigma, _)) => -sigma) {
+    if not bumps.any(bump => bump.overlaps(bracket)) { bumps.push(bracket) }
+  }
+
+  bumps
+}
+
 test "a hunt's number fixes both of its batches" (seed: Seed) {
   first = Hunt.new(seed)
   second = Hunt.new(seed)
   expect first.open == second.open and first.sealed == second.sealed
-}
-
-// Moving any one collision changes this.
-fn fingerprint(batch: Batch) -> Int {
-  List.filled_by(4096, channel => channel * channel * batch.counts[channel]).sum()
 }
 
 test "a hunt has the same data in every version of the game" {
@@ -56,27 +84,41 @@ test "the sealed batch's noise has nothing to do with the open batch's" {
   expect (products.sum() / 4096.0).abs() < 0.07
 }
 
-fn stake_on(start: Int, end: Int, venue: Venue) -> Stake {
-  Stake { bracket: Bracket { start, end }, venue }
-}
-
 test "claims can be 32 GeV apart but no nearer, and can spend all ten points but no more" {
   var hunt = Hunt.new(1)
-  hunt.stake(stake_on(100, 120, :press_conference))
-  expect hunt.stake(stake_on(119, 130, :seminar)) fails :overlaps(0)
-  expect hunt.stake(stake_on(120, 130, :seminar)) fails :too_near(0)
-  expect hunt.stake(stake_on(151, 162, :seminar)) fails :too_near(0)
-  expect hunt.stake(stake_on(152, 162, :press_conference)) fails :too_costly
-  hunt.stake(stake_on(152, 162, :paper))
+  hunt.stake(stake_on(300, 320, :press_conference))
+  expect hunt.stake(stake_on(319, 330, :seminar)) fails :overlaps(0)
+  expect hunt.stake(stake_on(320, 330, :seminar)) fails :too_near(0)
+  expect hunt.stake(stake_on(351, 362, :seminar)) fails :too_near(0)
+  expect hunt.stake(stake_on(352, 362, :press_conference)) fails :too_costly
+  hunt.stake(stake_on(352, 362, :paper))
   expect hunt.unspent() == 0
   hunt.withdraw(0)
-  expect hunt.unspent() == 6 and hunt.stakes == [stake_on(152, 162, :paper)]
+  expect hunt.unspent() == 6 and hunt.stakes == [stake_on(352, 362, :paper)]
 }
 
 test "a claim that's too near two others is refused for the earlier, even if that's further off" {
   var hunt = Hunt.new(1)
-  for start in [1000, 150, 100] { hunt.stake(stake_on(start, start + 10, :seminar)) }
-  expect hunt.stake(stake_on(110, 120, :seminar)) fails :too_near(1)
+  for low in [1200, 350, 300] { hunt.stake(stake_on(low, low + 10, :seminar)) }
+  expect hunt.stake(stake_on(310, 320, :seminar)) fails :too_near(1)
+}
+
+test "all of any credibility can be staked, but no more" {
+  var hunt = Hunt.new(1, 2)
+  expect hunt.stake(stake_on(300, 320, :paper)) fails :too_costly
+  hunt.stake(stake_on(300, 320, :seminar))
+  expect hunt.unspent() == 0
+}
+
+test "a sixth claim is refused, and for being the sixth only if nothing else is wrong with it" {
+  var hunt = Hunt.new(1, 13)
+  for low in 300..=700 by 100 { hunt.stake(stake_on(low, low + 10, :seminar)) }
+  expect hunt.stake(stake_on(405, 415, :seminar)) fails :overlaps(1)
+  expect hunt.stake(stake_on(415, 425, :seminar)) fails :too_near(1)
+  expect hunt.stake(stake_on(800, 810, :paper)) fails :too_costly
+  expect hunt.stake(stake_on(800, 810, :seminar)) fails :too_many
+  hunt.withdraw(0)
+  hunt.stake(stake_on(800, 810, :paper))
 }
 
 // A peak is widest when its spread is 10, so two claims on its very ends are the hardest to refuse.
@@ -85,8 +127,9 @@ test "no particle's peak can be shared between two claims" (seed: Seed, places: 
   widest = Particle { center: 2000, spread: 10.0, collisions: 500.0 }
   for particle in fresh.nature.particles + [widest] {
     peak = particle.peak()
-    drawn = (peak.start + places.0 % peak.size(), peak.start + places.1 % peak.size())
-    for (first, second) in [drawn, (peak.start, peak.end - 1)] {
+    low = 200 + peak.start
+    drawn = (low + places.0 % peak.size(), low + places.1 % peak.size())
+    for (first, second) in [drawn, (low, low + peak.size() - 1)] {
       var hunt = copy fresh
       hunt.stake(stake_on(first, first + 1, :seminar))
       hunt.stake(stake_on(second, second + 1, :seminar)) catch _ {}
@@ -97,57 +140,29 @@ test "no particle's peak can be shared between two claims" (seed: Seed, places: 
 
 test "there are no results before unsealing, and no changes after it" {
   var hunt = Hunt.new(1)
-  hunt.stake(stake_on(100, 120, :seminar))
+  hunt.stake(stake_on(300, 320, :seminar))
   expect hunt.results() is none
   hunt.unseal()
   expect hunt.results() is some(results) and results.sealed == Hunt.new(1).sealed
-  expect hunt.stake(stake_on(200, 220, :seminar)) fails :locked
+  expect hunt.stake(stake_on(400, 420, :seminar)) fails :locked
   expect hunt.withdraw(0) fails :locked
-}
-
-// Returns a batch of 244 collisions in each channel, with the other 576 in these channels.
-fn batch_with(bumps: [(Int, Int)]) -> Batch {
-  var counts = List.filled(4096, Count(244))
-  for (channel, extra) in bumps { counts[channel] += extra }
-  Batch { counts }
 }
 
 test "only the sealed collisions inside a bracket decide its verdict" {
   var hunt = Hunt {
     ..Hunt.new(1),
-    open: batch_with([(1005, 576)]),
-    sealed: batch_with([(999, 128), (1010, 128), (2000, 200), (3009, 120)]),
+    open: batch_with([(1205, 576)]),
+    sealed: batch_with([(1199, 128), (1210, 128), (2200, 200), (3209, 120)]),
   }
 
-  hunt.stake(stake_on(1000, 1010, :paper))
-  hunt.stake(stake_on(2000, 2010, :paper))
-  hunt.stake(stake_on(3000, 3010, :seminar))
+  hunt.stake(stake_on(1200, 1210, :paper))
+  hunt.stake(stake_on(2200, 2210, :paper))
+  hunt.stake(stake_on(3200, 3210, :seminar))
   hunt.unseal()
   results = hunt.results() else panic("it's unsealed")
   expect results.outcomes.map(outcome => outcome.measured.seen) == [2440, 2640, 2560]
   expect results.outcomes.map(outcome => outcome.verdict) == [:refuted, :confirmed, :inconclusive]
   expect results.credibility() == 10 - 4 + 6
-}
-
-// Returns the bumps of 3 sigma or more that a patient player would find, best first.
-fn tempting_bumps(hunt: Hunt) -> List<Bracket> {
-  curve = background.Background.fit(hunt.open, [])
-  var candidates = List<(F64, Bracket)>()
-  for size in [4, 8, 12, 16, 24, 32] {
-    for start in 0..=4096 - size by 2 {
-      bracket = Bracket { start, end: start + size }
-      expected = curve.expected(bracket.start, bracket.end)
-      sigma = background.significance(hunt.open.count_in(bracket), expected)
-      if sigma >= 3.0 { candidates.push((sigma, bracket)) }
-    }
-  }
-
-  var bumps = List<Bracket>()
-  for (_, bracket) in candidates.sorted_by(((sigma, _)) => -sigma) {
-    if not bumps.any(bump => bump.overlaps(bracket)) { bumps.push(bracket) }
-  }
-
-  bumps
 }
 
 test "most tempting bumps are chance, and the sealed batch tells them from particles" {
@@ -165,22 +180,4 @@ test "most tempting bumps are chance, and the sealed batch tells them from parti
   expect real.size > 200 and chance.size > 2 * real.size
   expect real.count(sigma => sigma >= 30) > real.size * 3 / 4
   expect chance.count(sigma => sigma >= 30) < chance.size / 100
-}
-
-test "all of any credibility can be staked, but no more" {
-  var hunt = Hunt.new(1, 2)
-  expect hunt.stake(stake_on(100, 120, :paper)) fails :too_costly
-  hunt.stake(stake_on(100, 120, :seminar))
-  expect hunt.unspent() == 0
-}
-
-test "a sixth claim is refused, and for being the sixth only if nothing else is wrong with it" {
-  var hunt = Hunt.new(1, 13)
-  for start in 100..=500 by 100 { hunt.stake(stake_on(start, start + 10, :seminar)) }
-  expect hunt.stake(stake_on(205, 215, :seminar)) fails :overlaps(1)
-  expect hunt.stake(stake_on(215, 225, :seminar)) fails :too_near(1)
-  expect hunt.stake(stake_on(600, 610, :paper)) fails :too_costly
-  expect hunt.stake(stake_on(600, 610, :seminar)) fails :too_many
-  hunt.withdraw(0)
-  hunt.stake(stake_on(600, 610, :paper))
 }

@@ -1,4 +1,4 @@
-fn nature_of(seed: Int) -> Nature {
+pub fn nature_of(seed: Int) -> Nature {
   var rng = random.new(seed)
   Nature.invent(edit rng)
 }

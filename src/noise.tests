@@ -1,9 +1,5 @@
-import ./nature { Particle }
-
-fn nature_of(seed: Int) -> Nature {
-  var rng = random.new(seed)
-  Nature.invent(edit rng)
-}
+import ./nature { Particle, nature_of }
+import ./spectrum { flat_batch }
 
 fn trials_of(truth: Nature, count: Int) -> Trials {
   var trials = Trials.new(truth, 1)
@@ -13,7 +9,7 @@ fn trials_of(truth: Nature, count: Int) -> Trials {
 
 test "the scan finds a bump's exact edges, at any width and at either end" {
   (start, end) = each((0, 1), (0, 128), (1234, 1251), (3968, 4096), (4095, 4096))
-  var batch = Batch { counts: List.filled(channel_count, spectrum.Count(200)) }
+  var batch = flat_batch(200)
   for channel in start..end { batch.counts[channel] = 260 }
   expect best_bracket(batch) == Bracket { start, end }
 }

@@ -3,7 +3,7 @@ import extra/term_ui as ui
 import extra/tui { Frame }
 import ./app { App, Start }
 import ./career_file
-import ./spectrum { Bracket }
+import ./spectrum { bracket_on }
 import ./view
 
 pub const up = "\x1b[A"
@@ -41,7 +41,7 @@ pub fn Game.press(edit self, keys: Str) -> Text {
 
 // Brackets these masses and presses a key. Returns the screen.
 pub fn Game.press_on(edit self, low: Int, high: Int, key: Str) -> Text {
-  @app.lens.aim_at(Bracket { start: low - 200, end: high - 200 })
+  @app.lens.aim_at(bracket_on(low, high))
   @press(key)
 }
 

@@ -1,5 +1,4 @@
-import ./career { stake_on }
-import ./stakes { Venue }
+import ./stakes { Venue, stake_on }
 
 fn progress(earlier: List<List<Stake>>, stakes: List<Stake>) -> Progress {
   Progress { first_hunt: 4, earlier, stakes, is_unsealed: each(false, true) }

@@ -1,3 +1,8 @@
+// Returns the bracket that the screen shows as these masses, in GeV.
+pub fn bracket_on(low: Int, high: Int) -> Bracket { Bracket { start: low - 200, end: high - 200 } }
+
+pub fn flat_batch(count: Count) -> Batch { Batch { counts: List.filled(channel_count, count) } }
+
 // Channel n holds n collisions.
 fn ramp() -> Batch {
   Batch { counts: List.filled_by(channel_count, channel => Count(channel)) }
