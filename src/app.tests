@@ -2,16 +2,10 @@
 import io
 import system { FakeDisk }
 import ./career_file { one_claim_in_hunt_4 }
-import ./player { Game, end, left, prose, up }
+import ./player { Game, end, keys_listed, left, prose, up }
 import ./stakes { Stake }
 
-fn disk_with_folder() -> FakeDisk {
-  var disk = FakeDisk.new()
-  disk.folders["saves"] = true
-  disk
-}
-
-with Fs, Disk, FileInfo, FileControl = disk_with_folder()
+with Fs, Disk, FileInfo, FileControl = FakeDisk.new()
 
 const unsaved = "Couldn't save, so nothing has changed."
 const moved_on = "Your career has moved on in another window. Quit and resume it."
@@ -93,24 +87,9 @@ test "a window that shrinks keeps the question, and can't answer it" {
   expect game.press("") == question and Fs.files == saved
 }
 
-// Each claim is its lower mass, its upper mass and its key. Returns the screen.
-fn Game.claim_all(edit self, claims: [(Int, Int, Str)]) -> Text {
-  for (low, high, key) in claims { _ = @press_on(low, high, key) }
-  @press("")
-}
-
-// Unseals, and goes through the verdicts to the debriefing.
-fn Game.unseal(edit self) -> Text { @press("uy" + "\r\r".repeat(@app.hunt.stakes.size)) }
-
-// Goes on from there to the record.
-fn Game.finish(edit self) -> Text {
-  _ = @unseal()
-  @press("n")
-}
-
 // Returns the record's lines for its hunts, with single spaces.
 fn entries(screen: Str) -> List<Text> {
-  screen.lines().filter(text => text.contains(" → ")).map(text => text.words().list().join(" "))
+  screen.lines().filter(text => text.contains(" → ")).map(text => prose(text))
 }
 
 const all_endings: List<Text> = [
@@ -123,7 +102,7 @@ const all_endings: List<Text> = [
 
 // Returns the lines that end as an ending does, with single spaces.
 fn endings(screen: Str) -> List<Text> {
-  lines = screen.lines().map(text => text.words().list().join(" "))
+  lines = screen.lines().map(text => prose(text))
   lines.filter(text => all_endings.any(ending => text.ends_with(ending.last_bytes(15))))
 }
 
@@ -234,8 +213,6 @@ test "the next hunt doesn't start until that's saved, and starts only once" {
   expect screen.contains(moved_on) and entries(screen) == entries(record)
   expect resumed_screen().contains("Hunt 5 (2 of 5)  open batch")
 }
-
-fn keys_listed(screen: Str) -> Text { screen.lines()[23].words().list().join(" ") }
 
 test "the search lists r, which opens a record that keeps the present hunt's secrets" {
   var game = new_career()
@@ -354,7 +331,7 @@ test "outside a career, r does nothing and isn't listed" {
 test "the rules explain careers only in one" {
   var single = Game.new(4), game = Game.career(4)
   expect not single.press("?").lower_ascii().contains("career")
-  expect game.press("").words().list().join(" ").contains("follows you through five hunts")
+  expect prose(game.press("")).contains("follows you through five hunts")
 }
 
 test "the rules say what sets the background, and still show their last lines" {

@@ -1,4 +1,5 @@
 // Plays the game with no terminal, for the tests of its screens.
+import io
 import extra/term_ui as ui
 import extra/tui { Frame }
 import ./app { App, Start }
@@ -21,6 +22,7 @@ pub fn Game.new(seed: u32, size: (Int, Int) = (80, 24)) -> Game {
 
 // Plays as `--career saves/career` would, with this hunt's number if there is one.
 pub fn Game.career(first_hunt: u32? = none, size: (Int, Int) = (80, 24)) -> Game {
+  io.make_folders("saves")
   start: Start = match career_file.resume("saves/career", first_hunt) {
     some(opened) => :resumed_career(opened)
     none => :new_career(career_file.create("saves/career", first_hunt else 0))
@@ -45,6 +47,21 @@ pub fn Game.press_on(edit self, low: Int, high: Int, key: Str) -> Text {
   @press(key)
 }
 
+// Each claim is its lower mass, its upper mass and its key. Returns the screen.
+pub fn Game.claim_all(edit self, claims: [(Int, Int, Str)]) -> Text {
+  for (low, high, key) in claims { _ = @press_on(low, high, key) }
+  @press("")
+}
+
+// Unseals, and goes through the verdicts to the debriefing.
+pub fn Game.unseal(edit self) -> Text { @press("uy" + "\r\r".repeat(@app.hunt.stakes.size)) }
+
+// Goes on from there to the record.
+pub fn Game.finish(edit self) -> Text {
+  _ = @unseal()
+  @press("n")
+}
+
 // Returns a screen's words on one line, so that a sentence can be found wherever it wraps.
 pub fn prose(screen: Str) -> Text { screen.words().list().join(" ") }
 
@@ -57,3 +74,5 @@ pub fn dialog_prose(screen: Str) -> Text {
   inside = rows[top + 1..bottom].map(row => row[first + 1..last].map(char => "{char}").join(""))
   prose(inside.join(" "))
 }
+
+pub fn keys_listed(screen: Str) -> Text { prose(screen.lines()[23]) }

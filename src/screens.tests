@@ -14,7 +14,7 @@ import ./nature { Nature, Particle }
 import ./noise
 import ./noise_chart
 import ./palette
-import ./player { Game, dialog_prose, down, home, left, right, up }
+import ./player { Game, dialog_prose, down, home, left, prose, right, up }
 import ./spectrum { Batch, Bracket }
 
 type Side = open | sealed
@@ -100,7 +100,7 @@ fn Model.refusal(self, bracket: Bracket, bet: Bet) -> Text? {
 fn masses(bracket: Bracket) -> Text { "{200 + bracket.start}–{200 + bracket.end}" }
 
 // Returns a row's text with single spaces, so that the model needn't know the layout.
-fn words_of(row: [Run]) -> Text { row.map(run => run.text).join("").words().list().join(" ") }
+fn words_of(row: [Run]) -> Text { prose(row.map(run => run.text).join("")) }
 
 fn Model.header(self, title: Str, side: Side, status: Str) -> Text {
   "{title} {side.name} batch 1,000,000 events, {@lens.bin_width} GeV bins {status}"
@@ -575,7 +575,6 @@ type Wagers = List<Wager> where it.size <= 7
 
 // The model takes each hunt's data from a single hunt, so this compares their verdicts too.
 fn play_career(first_hunt: u32, columns: Int, plan: [Wagers]) -> Int {
-  io.make_folders("saves")
   var game = Game.career(first_hunt, (columns, 24)), credibility = 10, record = List<Text>()
   for done, wagers in plan {
     _ = game.press("\r")

@@ -1,6 +1,5 @@
 // Plays the same keys in hunts that have only their open batch in common. Until unsealing, the
 // player mustn't be able to tell them apart.
-import io
 import random
 import system { FakeDisk }
 import extra/tui { Event, Run }
@@ -109,7 +108,6 @@ test "a real particle looks no different from chance, claimed or not" {
 test "a career's record gives nothing away either, whatever is pressed in it"
     with Fs, Disk, FileInfo, FileControl = FakeDisk.new() {
   set_time_limit(120s)
-  io.make_folders("saves")
   earlier_hunts = each(0, 1, 4)
   var game = Game.career(u32(184 - earlier_hunts))
   _ = game.press("\r" + "uyn\r".repeat(earlier_hunts) + up.repeat(3) + each("", "3", "3LL2"))

@@ -1,4 +1,4 @@
-import ./player { Game, dialog_prose, down, end, home, left, right, up }
+import ./player { Game, dialog_prose, down, end, home, left, prose, right, up }
 
 test "each bin width shows a million collisions" {
   var game = Game.new(7)
@@ -64,8 +64,7 @@ test "Tab returns to each claim's exact range, whatever the bins are by then" {
 // seminar on chance.
 fn game_with_two_claims() -> Game {
   var game = Game.new(4)
-  game.app.lens.aim_at(spectrum.Bracket { start: 3732, end: 3756 })
-  _ = game.press("3" + home + "1")
+  _ = game.press_on(3932, 3956, "3" + home + "1")
   game
 }
 
@@ -162,9 +161,8 @@ test "a single hunt's score is followed by a remark" {
     (6, [(288, 304, "1"), (1116, 1132, "1"), (1572, 1588, "1")], "22  Stockholm is on the phone."),
   )
   var game = Game.new(seed)
-  for (low, high, key) in claims { _ = game.press_on(low, high, key) }
-  screen = game.press("uy" + "\r\r".repeat(claims.size))
-  expect screen.lines()[0] == " Hunt {seed}  debriefing  credibility 10 → {ending}"
+  _ = game.claim_all(claims)
+  expect game.unseal().lines()[0] == " Hunt {seed}  debriefing  credibility 10 → {ending}"
 }
 
 test "Space goes on through the verdicts, without waiting for the collisions" {
@@ -184,13 +182,12 @@ test "Esc returns from the review to the debriefing" {
 // particle's mass and what became of it.
 data Summary { credibility: Int, claims: List<Text>, particles: List<Text> }
 
-// Unseals, and goes on through the verdicts.
-fn Game.debrief(edit self) -> Summary {
-  lines = @press("uy" + "\r\r".repeat(@app.hunt.stakes.size)).lines()
-  rows = lines.map(text => text.words().list())
+fn summary_of(debriefing: Str) -> Summary {
+  rows = debriefing.lines().map(text => text.words().list())
+  claim_count = rows[3..].find_where(row => row.is_empty()) else panic("a blank line follows them")
   Summary {
     credibility: rows[0][6].to_int() else panic("the score follows the arrow"),
-    claims: rows[3..3 + @app.hunt.stakes.size].map(row => "{row[0]} {row[4]} {row[6]}"),
+    claims: rows[3..3 + claim_count].map(row => "{row[0]} {row[4]} {row[6]}"),
     particles: rows.filter(row => row.has("★")).map(row => "{row[4]} {row[10..].join(" ")}"),
   }
 }
@@ -201,14 +198,14 @@ test "a claim that misses a particle's mass is its edge, if it holds a twentieth
     each((3953, "edge", "you caught its edge"), (3960, "chance", "you missed it"))
   var game = Game.new(4)
   _ = game.press_on(low, low + 128, "1")
-  expect game.debrief()
+  expect summary_of(game.unseal())
     == Summary { credibility: 8, claims: ["A REFUTED {truth}"], particles: ["3943 {fate}"] }
 }
 
 test "a claim that's confirmed on a particle's tail isn't called chance" {
   var game = Game.new(183)
   _ = game.press_on(3898, 3906, "1")
-  expect game.debrief() == Summary {
+  expect summary_of(game.unseal()) == Summary {
     credibility: 14,
     claims: ["A CONFIRMED edge"],
     particles: ["1126 you missed it", "2984 you missed it", "3889 you caught its edge"],
@@ -218,14 +215,14 @@ test "a claim that's confirmed on a particle's tail isn't called chance" {
 test "a bracket holds a particle at its lower mass, but not at its upper one" {
   var below = Game.new(4), above = Game.new(4)
   _ = below.press_on(3932, 3943, "3")
-  expect below.debrief() == Summary {
+  expect summary_of(below.unseal()) == Summary {
     credibility: 17,
     claims: ["A CONFIRMED edge"],
     particles: ["3943 you caught its edge"],
   }
 
   _ = above.press_on(3943, 3956, "2")
-  expect above.debrief() == Summary {
+  expect summary_of(above.unseal()) == Summary {
     credibility: 16,
     claims: ["A CONFIRMED particle"],
     particles: ["3943 your claim A"],
@@ -236,7 +233,7 @@ test "a particle's line names the claim that holds its mass, whatever its letter
   var game = Game.new(4)
   _ = game.press_on(1000, 1016, "1")
   _ = game.press_on(3932, 3956, "3")
-  expect game.debrief() == Summary {
+  expect summary_of(game.unseal()) == Summary {
     credibility: 15,
     claims: ["A REFUTED chance", "B CONFIRMED particle"],
     particles: ["3943 your claim B"],
@@ -249,7 +246,7 @@ test "a peak that's sliced in two is paid once" {
   var game = Game.new(4)
   _ = game.press_on(3932, 3943, "3")
   _ = game.press_on(3943, 3956, "2")
-  expect game.debrief().credibility == 17
+  expect game.unseal().contains("credibility 10 → 17 ")
 }
 
 test "a claim needs 32 GeV on each side, and one that's nearer costs nothing" {
@@ -262,7 +259,7 @@ test "a claim needs 32 GeV on each side, and one that's nearer costs nothing" {
 
   expect game.press_on(3975, 3988, "1").contains(" 2 left")
   expect game.press_on(3887, 3900, "1").contains(" 0 left")
-  expect game.debrief().credibility == 13
+  expect game.unseal().contains("credibility 10 → 13 ")
 }
 
 test "an overlap is reported before nearness, and credibility last, and x needs an overlap" {
@@ -285,7 +282,7 @@ test "the next hunt starts afresh" {
 test "the debriefing counts how often a thousand batches of noise matched each claim" {
   set_time_limit(120s)
   var game = game_with_two_claims()
-  _ = game.press("uy\r\r\r\r")
+  _ = game.unseal()
   for _ in 0..110 {
     game.session.advance(trial_tick)
     _ = game.press("")
@@ -323,7 +320,7 @@ test "a particle's star doesn't turn a mass on the axis into another number" {
   )
   var game = Game.new(u32(seed))
   screen = game.press("uyv\t")
-  expect screen.lines()[20].words().list().join(" ") == "GeV {masses}"
+  expect prose(screen.lines()[20]) == "GeV {masses}"
 }
 
 test "the rules fit on the smallest screen, and reading them changes nothing" {
@@ -331,7 +328,7 @@ test "the rules fit on the smallest screen, and reading them changes nothing" {
   before = game.press("")
   rules = game.press("?")
   expect rules.contains("you lose your stake") and not rules.contains("…")
-  expect rules.words().list().join(" ").contains("Leave at least 32 GeV between any two claims.")
+  expect prose(rules).contains("Leave at least 32 GeV between any two claims.")
   expect game.press("\r") == before
 }
 
