@@ -1,12 +1,11 @@
 // Compares the keys that a view gets through this module with those that it gets from term_ui
 // alone.
 import json
-import sim
 import sockets { FakeSignals }
 import system { FakeEnv, FakeStdin, FakeStdout }
 import terminal
 import unix { FakeTerminal }
-import ./slow_link { LongKey, PauseMs, Piece, in_pieces, spellings, total_time }
+import ./slow_link { LongKey, PauseMs, Piece, in_pieces, schedule, spellings, total_time }
 
 with Env = FakeEnv.new(),
   Signals = FakeSignals.new(),
@@ -33,13 +32,9 @@ type Reader = ours | term_ui
 
 fn heard_by(reader: Reader, pieces: [Piece]) -> List<Heard> {
   run_as_written()
-  sim.set_max_delay(0s)
   start = Clock.monotonic() + 1s
-  var time = 1s, heard = List<Heard>()
-  for (pause, bytes) in pieces {
-    time += pause
-    Stdin.after(time, bytes)
-  }
+  time = schedule(pieces)
+  var heard = List<Heard>()
 
   // This waits out the busy time too, or an Esc could take it for Alt-. and the view wouldn't quit.
   Stdin.after(time + 2s + 1s * pieces.sum(((_, bytes)) => bytes.count("!")), ".")

@@ -2,14 +2,13 @@
 import file_details
 import file_trees
 import io
-import sim
 import sockets { FakeSignals }
 import system { FakeDisk, FakeEnv, FakeLog, FakeStdin, FakeStdout }
 import tasks
 import unix { FakeTerminal }
 import extra/tui
 import ./career_file { one_claim_in_hunt_4 }
-import ./slow_link { LongKey, PauseMs, Piece, in_pieces, total_time }
+import ./slow_link { LongKey, PauseMs, Piece, in_pieces, schedule, split_at, total_time }
 
 with Env = FakeEnv.new(),
   Fs, Disk, FileInfo, FileControl = FakeDisk.new(),
@@ -235,14 +234,7 @@ test "with no terminal, a career is left as it was, and a wrong hunt still gets 
 
 // Starts the game, and returns its screen `wait` after the last of these pieces has arrived.
 fn screen_after(pieces: [Piece], wait: Duration = 1s) -> Text {
-  sim.set_max_delay(0s)  // The pauses are to be exact.
-  var time = 1s
-  for (pause, bytes) in pieces {
-    time += pause
-    Stdin.after(time, bytes)
-  }
-
-  look_at = time + wait
+  look_at = schedule(pieces) + wait
   Stdin.after(look_at + 100ms, "\x03")
   Stdout.out.clear()
   (code, screen) = tasks.all(main, () => {
@@ -256,22 +248,16 @@ fn screen_after(pieces: [Piece], wait: Duration = 1s) -> Text {
   screen
 }
 
-// Types `before`, and a second later this key, with a pause after each of these counts of bytes.
-fn split_after(before: Str, key: Str, counts: [Int], pause: Duration = 150ms) -> List<Piece> {
-  var pieces: List<Piece> = [(0s, Text(before))]
-  for at in 0..key.size {
-    wait = if at == 0 { 1s } else if counts.has(at) { pause } else { 0s }
-    pieces.push((wait, Text(key[at..at + 1])))
-  }
-
-  pieces
+// Types `keys`, and a second later sends the pieces.
+fn typed_before(keys: Str, pieces: [Piece]) -> List<Piece> {
+  copy [(0s, Text(keys)), (1s, "")] + pieces
 }
 
 test "Shift-→ pans, wherever a slow link splits it" {
   run_as_written()
   Env.arguments = ["4"]
-  counts: List<Int> = each([1], [2], [3], [4], [5], [1, 2, 3, 4, 5])
-  screen = screen_after(split_after("\r", "\x1b[1;2C", counts))
+  pieces = each(split_at("\x1b[1;2C", each(1..=5)), in_pieces("\x1b[1;2C", [150]))
+  screen = screen_after(typed_before("\r", pieces))
   expect screen.contains(" 2760–2888 GeV") and screen.contains(" 10 left")
 }
 
@@ -281,7 +267,7 @@ test "Delete, F5 and a click claim nothing and save nothing when they're split" 
   search = screen_after([(0s, "\r")])
   saved = copy Fs.files
   key = each("\x1b[3~", "\x1b[15~", "\x1b[<0;13;12M")
-  expect screen_after(split_after("", key, [each(1, 2)])) == search and Fs.files == saved
+  expect screen_after(typed_before("", split_at(key, each(1, 2)))) == search and Fs.files == saved
   expect search.contains(" 712–840 GeV") and search.contains(" 10 left")
 }
 
@@ -289,7 +275,7 @@ test "an arrow that's split closes neither the record nor the question" {
   run_as_written()
   Env.arguments = ["--career", "mine", "4"]
   (keys, title) = each(("\rr", "Your record"), ("\ru", "Unseal the second batch?"))
-  expect screen_after(split_after(keys, "\x1b[C", [each(1, 2)])).contains(title)
+  expect screen_after(typed_before(keys, split_at("\x1b[C", each(1, 2)))).contains(title)
 }
 
 test "Esc alone acts within 400 ms, and a key that follows it acts at once" {

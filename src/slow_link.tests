@@ -1,4 +1,8 @@
 // What terminals send for the keys that take several bytes, and how a slow link delivers them.
+import sim
+import system { FakeStdin }
+
+with Stdin = FakeStdin { input: [], stays_open: true }
 
 // Each of these follows Esc, and # stands for the number of the modifiers.
 pub const spellings: List<Text> = [
@@ -41,6 +45,24 @@ pub fn in_pieces(key: Str, pauses: [PauseMs]) -> List<Piece> {
     pause = if at == 0 or pauses.is_empty() { 0 } else { pauses[(at - 1) % pauses.size] }
     (Duration.from_ms(pause), Text(key[at..at + 1]))
   })
+}
+
+// The same, with one pause of 150 ms, after this many bytes.
+pub fn split_at(key: Str, count: Size) -> List<Piece> {
+  in_pieces(key, List.filled_by(key.size, at => PauseMs(if at + 1 == count { 150 } else { 0 })))
+}
+
+// Has the terminal send these pieces, starting a second from now. Returns how long from now the
+// last one arrives.
+pub fn schedule(pieces: [Piece]) -> Duration {
+  sim.set_max_delay(0s)  // The pauses are to be exact.
+  var time = 1s
+  for (pause, bytes) in pieces {
+    time += pause
+    Stdin.after(time, bytes)
+  }
+
+  time
 }
 
 pub fn total_time(pieces: [Piece]) -> Duration {

@@ -1,45 +1,13 @@
-// Types into the built program, PROGRAM, on a terminal of its own, and checks what it draws.
-//
-// It plays one whole hunt. The screens themselves are tested in src/view.tests.
-import exec
-import net
-import settings
-import tasks
-import extra/tui
-
-// Plays the program's output on `screen`, which is a terminal emulator, until that shows `text`.
-fn wait_for(terminal: net.Conn, edit screen: tui.Pane, text: Str) {
-  while not screen.frame(0).text().contains(text) {
-    output = tasks.limit_waits(10s, () => terminal.next()) catch _ { none }
-    _ = screen.push(output else panic("it didn't show {text}, but {screen.frame(0).text()}"))
-  }
-}
+// Plays one whole hunt in the built program. Each screen has its own tests in src/.
+import ./window { Window, bump }
 
 fn main() {
-  program = settings.program("PROGRAM") else panic("PROGRAM isn't set")
-  options = exec.Start {
-    input: :terminal,
-    output: :terminal,
-    rows: 24,
-    columns: 80,
-    input_permit: exec.any_input(),
-  }
-
-  :started(child) = exec.start("{program} 7", options) else panic("it didn't start")
-  terminal = Exec.stream(child, :input) else panic("it has no terminal")
-  var screen = tui.Pane.new(80, 24, 0)
-  wait_for(terminal, edit screen, "HUNT FOR THE BUMP")
-  terminal.add("\r".bytes)
-  wait_for(terminal, edit screen, "Hunt 7")
+  var game = Window.open(bump(7), "HUNT FOR THE BUMP")
+  game.press("\r", "Hunt 7")
 
   // Stake five claims on the widest brackets, and play through to the last batch of noise.
-  terminal.add("1lll1lll1lll1lll1uy".bytes)
-  wait_for(terminal, edit screen, "The sealed batch shows")
-  terminal.add("\r".repeat(9).bytes)
-  wait_for(terminal, edit screen, "each of 1,000 batches")
-  terminal.add("q".bytes)
-
-  // Read to the end, since it can't end while the terminal's buffer is full.
-  while tasks.limit_waits(10s, () => terminal.next()) is not none {}
-  if not exec.wait_for_end(child) is :exited(0) { panic("it didn't end cleanly") }
+  game.press("1lll1lll1lll1lll1uy", "The sealed batch shows")
+  game.press("\r".repeat(9), "each of 1,000 batches")
+  game.press("q", "")
+  game.expect_exit(0)
 }
