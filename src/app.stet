@@ -1,4 +1,5 @@
 // The state of the interface, and what the player can do to it.
+import ./career { Career }
 import ./career_file { CareerFile, Opened, Unsaved }
 import ./figures { letter }
 import ./hunt { Hunt, Refusal, Results, Seed }
@@ -20,28 +21,32 @@ pub type Screen =
   | review(shows_sealed: Bool)
   | record(opened_from: Screen)
 
-// `notice` says why the last key did nothing. The noise `trials` begin at unsealing. Only a
-// career has a `file`.
+// A single hunt is never saved, and carries nothing to the next.
+pub type Mode = single_hunt | career(CareerFile)
+
+// `notice` says why the last key did nothing. The noise `trials` begin at unsealing.
 pub data App {
   hunt: Hunt,
+  mode: Mode,
   lens: Lens,
   screen: Screen = :search,
   notice: Text = "",
   trials: Trials? = none,
-  file: CareerFile? = none,
 }
 
-pub fn App.new(seed: Seed) -> App { App { hunt: Hunt.new(seed), lens: Lens.new() } }
+pub fn App.new(take hunt: Hunt, take mode: Mode) -> App { App { hunt, mode, lens: Lens.new() } }
+
+pub fn App.is_career(self) -> Bool { @mode is :career(_) }
 
 // In a career, the file has all that the screens are about to show.
 pub spec fn App.is_saved(self) -> Bool {
-  if @file is some(file) { file.holds(@hunt) } else { true }
+  if @mode is :career(file) { file.holds(@hunt) } else { true }
 }
 
 // A career goes on being saved, and no hunt that was unsealed is dropped or has its claims changed.
 pub spec fn App.keeps_career_of(self, earlier: App) -> Bool {
-  was = earlier.file else return @file is none
-  @is_saved() and @file is some(now) and now.progress().keeps_locked(was.progress())
+  :career(was) = earlier.mode else return @mode is :single_hunt
+  @is_saved() and @mode is :career(now) and now.progress().keeps_locked(was.progress())
 }
 
 // The hunt, the place on the chart and the file are the same, and so is the screen, once the record
@@ -49,10 +54,15 @@ pub spec fn App.keeps_career_of(self, earlier: App) -> Bool {
 pub spec fn App.is_same_behind_record(self, earlier: App) -> Bool {
   identical(@hunt, earlier.hunt)
     and @lens == earlier.lens
-    and identical(@file, earlier.file)
+    and identical(@mode, earlier.mode)
     and (@screen == earlier.screen
       or @screen == :record(earlier.screen)
       or earlier.screen == :record(@screen))
+}
+
+// The hunt is sealed, and has no claims and no noise.
+pub spec fn App.is_fresh(self) -> Bool {
+  not @hunt.is_unsealed and @hunt.stakes.is_empty() and @trials is none
 }
 
 pub type Start = single_hunt(Seed) | new_career(Opened) | resumed_career(Opened)
@@ -60,24 +70,20 @@ pub type Start = single_hunt(Seed) | new_career(Opened) | resumed_career(Opened)
 // A game opens on the rules unless it's resumed, and a hunt that was unsealed skips its verdicts.
 pub fn App.start(take start: Start) -> App {
   claim if start is :new_career(opened) | :resumed_career(opened) {
-    identical(result.hunt, opened.current) and identical(result.file, some(opened.file))
+    identical(result.hunt, opened.current) and identical(result.mode, :career(opened.file))
   }
 
   claim if result.hunt.results() is some(results) {
     result.trials is some(trials) and identical(trials.quiet.background, results.nature.background)
   }
 
-  screen: Screen = if start is :resumed_career(_) { :search } else { :briefing }
+  is_resumed = start is :resumed_career(_)
   var app = match take start {
-    :single_hunt(seed) => App { hunt: Hunt.new(seed), lens: Lens.new(), screen }
-    :new_career(opened) | :resumed_career(opened) => App {
-      hunt: opened.current,
-      lens: Lens.new(),
-      screen,
-      file: opened.file,
-    }
+    :single_hunt(seed) => App.new(Hunt.new(seed), :single_hunt)
+    :new_career(opened) | :resumed_career(opened) => App.new(opened.current, :career(opened.file))
   }
 
+  if not is_resumed { app.screen = :briefing }
   if app.hunt.results() is some(results) {
     app.trials = Trials.new(results.nature, app.hunt.seed)
     app.screen = :debriefing
@@ -92,14 +98,21 @@ fn App.adopt(edit self, take changed: Hunt) -> Bool {
   claim result == CareerFile.save never failed
   claim identical(@hunt, if result { changed } else { old @hunt })
 
-  if edit @file is some(file) {
-    file.save(file.career, changed) catch problem {
-      @notice = notice_for(problem)
-      return false
-    }
+  if edit @mode is :career(file) {
+    if not save(edit file, file.career, changed, edit @notice) { return false }
   }
 
   @hunt = changed
+  true
+}
+
+// Returns false if it couldn't save, and says why in `notice`.
+fn save(edit file: CareerFile, take career: Career, current: Hunt, edit notice: Text) -> Bool {
+  file.save(career, current) catch problem {
+    notice = notice_for(problem)
+    return false
+  }
+
   true
 }
 
@@ -155,7 +168,7 @@ fn App.explain(edit self, refusal: Refusal) {
 }
 
 pub fn App.can_open_record(self) -> Bool {
-  @file is not none and @screen is :search | :debriefing | :review(_)
+  @is_career() and @screen is :search | :debriefing | :review(_)
 }
 
 pub fn App.open_record(edit self) {
@@ -216,35 +229,32 @@ pub fn App.test_stake(edit self, index: Size) {
   }
 }
 
-pub fn App.start_next_hunt(edit self) {
-  claim if (old self).is_saved() { @keeps_career_of(old self) }
+pub fn App.next_single_hunt(edit self) {
+  proved require @mode is :single_hunt
 
-  // The claims on `view.show` make an exception for this, so it has to keep the secrets itself.
+  claim @mode is :single_hunt and @is_fresh() and Hunt.results never called
+
+  self = App.new(Hunt.new(@hunt.seed +% 1), :single_hunt)
+}
+
+// The present hunt joins the record and the next takes its place, once the file has them both.
+pub fn App.next_career_hunt(edit self) {
+  proved require @mode is :career(kept) and kept.career.can_go_on(@hunt)
+
+  claim if (old self).is_saved() { @keeps_career_of(old self) }
   claim before Hunt.results(read) { identical(read, old @hunt) }
-  claim if CareerFile.save failed
-      or (old @file is some(kept) and not kept.career.can_go_on(old @hunt)) {
+
+  // It starts with exactly what this one left.
+  claim if CareerFile.save failed {
     identical(@hunt, old @hunt)
   } else {
-    not @hunt.is_unsealed and @hunt.stakes.is_empty() and @trials is none
+    @is_fresh()
+      and (old @hunt).results() is some(results)
+      and @hunt.credibility == results.credibility()
   }
 
-  // A career's next hunt starts with exactly what this one left.
-  claim if old @file is not none and not identical(@hunt, old @hunt) {
-    (old @hunt).results() is some(results) and @hunt.credibility == results.credibility()
-  }
-
-  edit file = @file else {
-    self = App.new(@hunt.seed +% 1)
-    return
-  }
-
-  if not file.career.can_go_on(@hunt) { return }
+  :career(file) = edit @mode else panic("it's a career")
   var career = copy file.career
   next = career.go_on(@hunt)
-  file.save(career, next) catch problem {
-    @notice = notice_for(problem)
-    return
-  }
-
-  self = App { hunt: next, lens: Lens.new(), file: @file }
+  if save(edit file, career, next, edit @notice) { self = App.new(next, @mode) }
 }

@@ -9,20 +9,32 @@ const trial_tick = 25ms
 fn debriefing_screen(edit app: App) {
   proved require app.screen is :debriefing
 
-  claim App.start_next_hunt called or app.screen is :review(_) or app.is_same_behind_record(old app)
+  claim starts_next_hunt() or app.screen is :review(_) or app.is_same_behind_record(old app)
 
   results = app.results()
-  is_career = app.file is not none
+  if app.is_career() {
+    report(edit app, results, remark: "", next: "your record")
+    if is_typed('n') { app.open_record() }
+  } else {
+    report(edit app, results, remark: "  {reputation(results.credibility())}", next: "next hunt")
+    if is_typed('n') { app.next_single_hunt() }
+  }
+
+  if is_typed('v') { app.screen = :review(true) }
+}
+
+// Runs the noise, and draws the screen. `remark` follows the score, and `next` says where n leads.
+fn report(edit app: App, results: Results, remark: Str, next: Str) {
   edit trials = app.trials else panic("the trials begin at unsealing")
   if not trials.is_finished() and ui.every("trials", trial_tick) {
     for _ in 0..trials_per_tick { trials.run_one() }
   }
 
   line([
-    run(" Hunt {app.hunt.seed}{place_text(app.file)}", accent),
+    run(" Hunt {app.hunt.seed}{place_text(app.mode)}", accent),
     run("  debriefing  ", strong),
     run("credibility {results.before} → {results.credibility()}", staked),
-    run(if is_career { "" } else { "  {reputation(results.credibility())}" }),
+    run(remark),
   ])
   ui.label("")
   outcome_table(app.hunt, results, trials)
@@ -30,16 +42,7 @@ fn debriefing_screen(edit app: App) {
   particle_list(app.hunt, results)
   ui.label("")
   noise_panel(app.hunt, trials)
-  key_line([
-    ("v", "view the data"),
-    ("n", if is_career { "your record" } else { "next hunt" }),
-    ("q", "quit"),
-  ])
-  if is_typed('n') {
-    if is_career { app.open_record() } else { app.start_next_hunt() }
-  }
-
-  if is_typed('v') { app.screen = :review(true) }
+  key_line([("v", "view the data"), ("n", next), ("q", "quit")])
 }
 
 // Lets the player look through both batches, with the real particles marked.

@@ -4,6 +4,7 @@ import extra/term_ui as ui
 import extra/tui { Frame }
 import ./app { App, Start }
 import ./career_file
+import ./hunt { Hunt }
 import ./spectrum { bracket_on }
 import ./view
 
@@ -17,7 +18,7 @@ pub const end = "\x1b[F"
 pub data Game { app: App, session: ui.Session }
 
 pub fn Game.new(seed: u32, size: (Int, Int) = (80, 24)) -> Game {
-  Game { app: App.new(seed), session: ui.Session.new(size) }
+  Game { app: App.new(Hunt.new(seed), :single_hunt), session: ui.Session.new(size) }
 }
 
 // Plays as `--career saves/career` would, with this hunt's number if there is one.

@@ -5,9 +5,9 @@ part of view
 fn record_screen(edit app: App, opened_from: Screen) {
   proved require app.screen == :record(opened_from)
 
-  claim App.start_next_hunt called or app.is_same_behind_record(old app)
+  claim starts_next_hunt() or app.is_same_behind_record(old app)
 
-  file = app.file else panic("only a career has a record")
+  :career(file) = app.mode else panic("only a career has a record")
   can_go_on = file.career.can_go_on(app.hunt)
   line([run(" Your record", accent)])
   ui.label("")
@@ -21,7 +21,7 @@ fn record_screen(edit app: App, opened_from: Screen) {
   line([run(" {app.notice}", warning)])
   keys: List<(Str, Str)> = [("Enter", "next hunt"), ("Esc", name_of(opened_from)), ("q", "quit")]
   key_line(if can_go_on { keys } else { keys[1..] })
-  if can_go_on and ui.is_pressed(:enter) { app.start_next_hunt() }
+  if can_go_on and ui.is_pressed(:enter) { app.next_career_hunt() }
   if is_any_pressed([:escape, :char('r')]) { app.screen = opened_from }
 }
 

@@ -3,7 +3,7 @@ part briefing, verdicts, debriefing, record
 
 import extra/term_ui as ui
 import extra/tui { Key, Run, Style }
-import ./app { App, Screen }
+import ./app { App, Mode, Screen }
 import ./background
 import ./career { Ending, Entry }
 import ./career_file { CareerFile }
@@ -28,15 +28,17 @@ const page_bins = 32
 // The readout lights up from this significance.
 const tempting: background.Tenths = 30
 
+spec fn starts_next_hunt() -> Bool { App.next_single_hunt called or App.next_career_hunt called }
+
 pub fn show(edit app: App) {
   // Nothing reads the secrets without locking the player's claims, even from a copy of her hunt.
-  claim App.start_next_hunt called or app.hunt.is_unsealed or Hunt.results never returned some(_)
+  claim starts_next_hunt() or app.hunt.is_unsealed or Hunt.results never returned some(_)
 
   // The secrets follow from the hunt's number, but nothing works them out again.
-  claim never uses nature.Nature.invent except [App.start_next_hunt]
-  claim before App.start_next_hunt(_) {
-    (old app).screen is :debriefing
-      or ((old app).screen is :record(_) and (old app).hunt.is_unsealed)
+  claim never uses nature.Nature.invent except [App.next_single_hunt, App.next_career_hunt]
+  claim before App.next_single_hunt(_) { (old app).screen is :debriefing }
+  claim before App.next_career_hunt(_) {
+    (old app).screen is :record(_) and (old app).hunt.is_unsealed
   }
 
   // Claims and noise come only from the functions that are proved to make the right ones.
@@ -44,8 +46,8 @@ pub fn show(edit app: App) {
   claim never uses Trials.new except [App.unseal]
 
   // Until the next hunt, no key changes the data, or a claim once it's locked.
-  claim App.start_next_hunt called or hunt.have_same_data(app.hunt, (old app).hunt)
-  claim App.start_next_hunt called
+  claim starts_next_hunt() or hunt.have_same_data(app.hunt, (old app).hunt)
+  claim starts_next_hunt()
     or not (old app).hunt.is_unsealed
     or (app.hunt.is_unsealed and app.hunt.stakes == (old app).hunt.stakes)
 
@@ -53,7 +55,7 @@ pub fn show(edit app: App) {
   claim if (old app).is_saved() { app.keeps_career_of(old app) }
 
   // Opening the record, reading it and closing it change nothing else, and save nothing.
-  claim App.start_next_hunt called
+  claim starts_next_hunt()
     or (app.screen is not :record(_) and (old app).screen is not :record(_))
     or (app.is_same_behind_record(old app) and CareerFile.save never called)
 
@@ -73,9 +75,9 @@ pub fn show(edit app: App) {
 }
 
 fn current_screen(edit app: App, columns: Size) {
-  claim App.start_next_hunt called or app.hunt.continues((old app).hunt)
+  claim starts_next_hunt() or app.hunt.continues((old app).hunt)
   claim if (old app).is_saved() { app.keeps_career_of(old app) }
-  claim App.start_next_hunt called
+  claim starts_next_hunt()
     or (app.screen is not :record(_) and (old app).screen is not :record(_))
     or (app.is_same_behind_record(old app) and CareerFile.save never called)
 
@@ -182,7 +184,7 @@ fn key_line(keys: [(Str, Str)]) {
 // The last line of the search and of the review: their own keys, then r in a career, and then q.
 fn chart_keys(app: App, keys: [(Str, Str)]) {
   leaving: List<(Str, Str)> = [("r", "record"), ("q", "quit")]
-  key_line(keys + if app.file is not none { leaving } else { leaving[1..] })
+  key_line(keys + if app.is_career() { leaving } else { leaving[1..] })
 }
 
 fn is_typed(char: Char) -> Bool { ui.is_pressed(:char(char)) }
@@ -197,7 +199,7 @@ fn heading(app: App, batch_name: Str, batch: Batch) -> List<Run> {
   total = batch.rebinned(app.lens.bin_width).sum()
 
   // Beside a running score, there isn't always room for the hunt's place in a career.
-  place = if app.hunt.is_unsealed { "" } else { place_text(app.file) }
+  place = if app.hunt.is_unsealed { "" } else { place_text(app.mode) }
   [
     run(" Hunt {app.hunt.seed}{place}", accent),
     run("  {batch_name} batch", strong),
@@ -205,8 +207,11 @@ fn heading(app: App, batch_name: Str, batch: Batch) -> List<Run> {
   ]
 }
 
-fn place_text(file: CareerFile?) -> Text {
-  if file is some(kept) { " ({kept.career.place()} of {career.hunt_count})" } else { "" }
+fn place_text(mode: Mode) -> Text {
+  match mode {
+    :single_hunt => ""
+    :career(file) => " ({file.career.place()} of {career.hunt_count})"
+  }
 }
 
 // Leaves out the dots if the meter would be wider than `room`.
