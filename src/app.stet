@@ -39,14 +39,19 @@ pub fn App.new(take hunt: Hunt, take mode: Mode) -> App { App { hunt, mode, lens
 pub fn App.is_career(self) -> Bool { @mode is :career(_) }
 
 // In a career, the file has all that the screens are about to show.
-pub spec fn App.is_saved(self) -> Bool {
+spec fn App.is_saved(self) -> Bool {
   if @mode is :career(file) { file.holds(@hunt) } else { true }
 }
 
-// A career goes on being saved, and no hunt that was unsealed is dropped or has its claims changed.
+// A career that was saved goes on being saved, and no hunt that was unsealed is dropped or has its
+// claims changed. A single hunt never becomes a career.
 pub spec fn App.keeps_career_of(self, earlier: App) -> Bool {
   :career(was) = earlier.mode else return @mode is :single_hunt
-  @is_saved() and @mode is :career(now) and now.progress().keeps_locked(was.progress())
+  if earlier.is_saved() {
+    @is_saved() and @mode is :career(now) and now.progress().keeps_locked(was.progress())
+  } else {
+    true
+  }
 }
 
 // The hunt, the place on the chart and the file are the same, and so is the screen, once the record
@@ -123,7 +128,7 @@ table notice_for(problem: Unsaved) -> Str {
 
 pub fn App.stake(edit self, venue: Venue) {
   claim @hunt.continues(old @hunt)
-  claim if (old self).is_saved() { @keeps_career_of(old self) }
+  claim @keeps_career_of(old self)
 
   // What's claimed is the range on the screen, and only the hunt's rules can refuse it.
   claim Hunt.stake called
@@ -145,7 +150,7 @@ pub fn App.stake(edit self, venue: Venue) {
 // Withdraws the first stake that the bracket overlaps.
 pub fn App.withdraw(edit self) {
   claim @hunt.continues(old @hunt)
-  claim if (old self).is_saved() { @keeps_career_of(old self) }
+  claim @keeps_career_of(old self)
 
   if @hunt.find_overlap(@lens.bracket()) is some(index) {
     var changed = copy @hunt
@@ -195,7 +200,7 @@ pub fn App.visit_next(edit self) {
 
 pub fn App.unseal(edit self) {
   claim @hunt.continues(old @hunt)
-  claim if (old self).is_saved() { @keeps_career_of(old self) }
+  claim @keeps_career_of(old self)
   claim @hunt.stakes == (old @hunt).stakes
   claim @hunt.is_unsealed or CareerFile.save failed
   claim @screen is :search | :suspense(_) | :debriefing
@@ -229,6 +234,8 @@ pub fn App.test_stake(edit self, index: Size) {
   }
 }
 
+// The rules on `view.show` make an exception for this and `next_career_hunt`, so each claims what
+// it reads and what it leaves.
 pub fn App.next_single_hunt(edit self) {
   proved require @mode is :single_hunt
 
@@ -241,7 +248,7 @@ pub fn App.next_single_hunt(edit self) {
 pub fn App.next_career_hunt(edit self) {
   proved require @mode is :career(kept) and kept.career.can_go_on(@hunt)
 
-  claim if (old self).is_saved() { @keeps_career_of(old self) }
+  claim @keeps_career_of(old self)
   claim before Hunt.results(read) { identical(read, old @hunt) }
 
   // It starts with exactly what this one left.

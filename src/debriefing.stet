@@ -9,6 +9,7 @@ const trial_tick = 25ms
 fn debriefing_screen(edit app: App) {
   proved require app.screen is :debriefing
 
+  // Unless a key leads to the next hunt or the review, all that it can do is open the record.
   claim starts_next_hunt() or app.screen is :review(_) or app.is_same_behind_record(old app)
 
   results = app.results()

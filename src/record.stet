@@ -5,7 +5,8 @@ part of view
 fn record_screen(edit app: App, opened_from: Screen) {
   proved require app.screen == :record(opened_from)
 
-  claim starts_next_hunt() or app.is_same_behind_record(old app)
+  // This adds no rule. It's a step that shortens the proof of the same claim on `show`.
+  claim record_changes_nothing(app, old app)
 
   :career(file) = app.mode else panic("only a career has a record")
   can_go_on = file.career.can_go_on(app.hunt)

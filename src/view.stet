@@ -28,36 +28,33 @@ const page_bins = 32
 // The readout lights up from this significance.
 const tempting: background.Tenths = 30
 
-spec fn starts_next_hunt() -> Bool { App.next_single_hunt called or App.next_career_hunt called }
-
+// Draws the screen, and handles the key or the timer that led to this call. All of play goes
+// through here, so these claims are the game's rules for every key.
 pub fn show(edit app: App) {
-  // Nothing reads the secrets without locking the player's claims, even from a copy of her hunt.
-  claim starts_next_hunt() or app.hunt.is_unsealed or Hunt.results never returned some(_)
+  claim keeps_seal(app)
+  claim keeps_hunt(app, old app)
+  claim app.keeps_career_of(old app)
+  claim record_changes_nothing(app, old app)
 
-  // The secrets follow from the hunt's number, but nothing works them out again.
-  claim never uses nature.Nature.invent except [App.next_single_hunt, App.next_career_hunt]
-  claim before App.next_single_hunt(_) { (old app).screen is :debriefing }
+  // All but the career's make an exception for `starts_next_hunt`, and these keep it narrow. It
+  // happens only after unsealing, and leaves a fresh hunt, or the same one if a save fails. The two
+  // functions also claim that they read no secrets but those of the hunt that's over.
+  claim before App.next_single_hunt(_) {
+    (old app).screen is :debriefing and (old app).hunt.is_unsealed
+  }
+
   claim before App.next_career_hunt(_) {
     (old app).screen is :record(_) and (old app).hunt.is_unsealed
   }
 
+  claim not starts_next_hunt() or app.is_fresh() or identical(app.hunt, (old app).hunt)
+
+  // The secrets follow from the hunt's number, but nothing works them out again.
+  claim never uses nature.Nature.invent except [App.next_single_hunt, App.next_career_hunt]
+
   // Claims and noise come only from the functions that are proved to make the right ones.
   claim never uses Hunt.stake except [App.stake]
   claim never uses Trials.new except [App.unseal]
-
-  // Until the next hunt, no key changes the data, or a claim once it's locked.
-  claim starts_next_hunt() or hunt.have_same_data(app.hunt, (old app).hunt)
-  claim starts_next_hunt()
-    or not (old app).hunt.is_unsealed
-    or (app.hunt.is_unsealed and app.hunt.stakes == (old app).hunt.stakes)
-
-  // Each change to a career is saved before it's shown, and none takes back an unsealing.
-  claim if (old app).is_saved() { app.keeps_career_of(old app) }
-
-  // Opening the record, reading it and closing it change nothing else, and save nothing.
-  claim starts_next_hunt()
-    or (app.screen is not :record(_) and (old app).screen is not :record(_))
-    or (app.is_same_behind_record(old app) and CareerFile.save never called)
 
   ui.intercept_keys(_ => {
     app.notice.clear()
@@ -74,12 +71,31 @@ pub fn show(edit app: App) {
   if is_typed('q') { ui.quit() }
 }
 
+spec fn starts_next_hunt() -> Bool { App.next_single_hunt called or App.next_career_hunt called }
+
+// Nothing reads the secrets without locking the player's claims, even from a copy of her hunt.
+spec fn keeps_seal(app: App) -> Bool {
+  starts_next_hunt() or app.hunt.is_unsealed or Hunt.results never returned some(_)
+}
+
+// No key changes the data, or a claim once it's locked.
+spec fn keeps_hunt(app: App, earlier: App) -> Bool {
+  starts_next_hunt() or app.hunt.continues(earlier.hunt)
+}
+
+// Opening the record, reading it and closing it change nothing else, and save nothing.
+spec fn record_changes_nothing(app: App, earlier: App) -> Bool {
+  starts_next_hunt()
+    or (app.screen is not :record(_) and earlier.screen is not :record(_))
+    or (app.is_same_behind_record(earlier) and CareerFile.save never called)
+}
+
 fn current_screen(edit app: App, columns: Size) {
-  claim starts_next_hunt() or app.hunt.continues((old app).hunt)
-  claim if (old app).is_saved() { app.keeps_career_of(old app) }
-  claim starts_next_hunt()
-    or (app.screen is not :record(_) and (old app).screen is not :record(_))
-    or (app.is_same_behind_record(old app) and CareerFile.save never called)
+  // These three add no rule. They're steps in the proof of the same claims on `show`, which takes
+  // several times as long without them.
+  claim keeps_hunt(app, old app)
+  claim app.keeps_career_of(old app)
+  claim record_changes_nothing(app, old app)
 
   // A plot shows the batch that its header names, and whose events the header counts.
   claim before plot(_, plotted) {
@@ -111,8 +127,8 @@ spec fn is_batch_named(hunt: Hunt, batch: Batch, name: Str) -> Bool {
 }
 
 fn search_screen(edit app: App, columns: Size) {
-  claim app.hunt.continues((old app).hunt)
-  claim if (old app).is_saved() { app.keeps_career_of(old app) }
+  // The search's own keys lead only to the rules or the question, so they skip no step of
+  // unsealing.
   claim app.screen == (old app).screen or app.screen is :briefing | :confirmation
 
   room = columns - width_of(heading(app, "open", app.hunt.open))
