@@ -46,22 +46,6 @@ fn report(edit app: App, results: Results, remark: Str, next: Str) {
   key_line([("v", "view the data"), ("n", next), ("q", "quit")])
 }
 
-// Lets the player look through both batches, with the real particles marked.
-fn review_screen(edit app: App, shows_sealed: Bool) {
-  results = app.results()
-  batch = if shows_sealed { results.sealed } else { app.hunt.open }
-  status = running_score(results, results.outcomes.size)
-  header(app, if shows_sealed { "sealed" } else { "open" }, batch, status)
-  plot(app, batch)
-  steering_keys()
-  chart_keys(app, [("Tab", "next claim or ★ particle"), ("b", "other batch"), ("v", "debriefing")])
-
-  steer(edit app.lens)
-  if ui.is_pressed(:tab) { app.visit_next() }
-  if is_typed('b') { app.screen = :review(not shows_sealed) }
-  if is_any_pressed([:char('v'), :escape]) { app.screen = :debriefing }
-}
-
 table reputation(credibility: Int) -> Str {
   0..=3   => "Your emails go unanswered."
   4..=9   => "There is talk in the canteen."

@@ -3,12 +3,6 @@ part of view
 
 const suspense_time = 1500ms
 
-table verdict_run(verdict: Verdict) -> Run {
-  :confirmed    => run("CONFIRMED", palette.success)
-  :inconclusive => run("INCONCLUSIVE", exciting)
-  :refuted      => run("REFUTED", warning)
-}
-
 fn confirmation_dialog(edit app: App) {
   ui.dialog("unseal", "Unseal the second batch?", gap: 1, () => {
     count = app.hunt.stakes.size
@@ -53,14 +47,6 @@ fn verdict_screen(edit app: App, index: Size) {
   ui.label("")
   key_line([("Enter", "go on"), ("q", "quit")])
   if is_go_on_pressed() { app.test_stake(index + 1) }
-}
-
-fn is_go_on_pressed() -> Bool { is_any_pressed([:enter, :char(' ')]) }
-
-// The score after the first `tested` stakes, so that it gives away none of the later verdicts.
-fn running_score(results: Results, tested: Size) -> List<Run> {
-  score = results.before + results.outcomes[..tested].sum(outcome => outcome.gain())
-  [run("credibility {score}", staked)]
 }
 
 fn announcement(app: App, index: Size) {
