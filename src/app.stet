@@ -8,13 +8,13 @@ import ./noise { Trials }
 import ./spectrum { Bracket }
 import ./stakes { Stake, Venue, least_gap }
 
-// The stakes are tested one by one. `suspense` shows one in the open batch for a moment, so that
-// the player sees it stand or melt when `verdict` shows the same range in the sealed batch.
-// The record closes to the screen that it was opened from.
+// `question` asks whether to unseal. The stakes are then tested one by one. `suspense` shows one in
+// the open batch for a moment, so that the player sees it stand or melt when `verdict` shows the
+// same range in the sealed batch. The record closes to the screen that it was opened from.
 pub type Screen =
   | briefing
   | search
-  | confirmation
+  | question
   | suspense(index: Size)
   | verdict(index: Size)
   | debriefing

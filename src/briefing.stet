@@ -51,9 +51,13 @@ fn how_to_play(hunt: Hunt) {
 }
 
 fn how_claims_score() {
-  payout("{sigmas(confirming_sigma)} or more", :confirmed, "you keep your stake, and win the prize")
-  payout("{sigmas(inconclusive_sigma)} or more", :inconclusive, "you keep your stake")
-  payout("less", :refuted, "you lose your stake")
+  verdict_line(
+    "{sigmas(confirming_sigma)} or more",
+    :confirmed,
+    "you keep your stake, and win the prize",
+  )
+  verdict_line("{sigmas(inconclusive_sigma)} or more", :inconclusive, "you keep your stake")
+  verdict_line("less", :refuted, "you lose your stake")
 }
 
 fn how_careers_work() {
@@ -73,7 +77,7 @@ fn step(title: Str, text: Str) {
   })
 }
 
-fn payout(condition: Str, verdict: Verdict, reward: Str) {
+fn verdict_line(condition: Str, verdict: Verdict, reward: Str) {
   name = verdict_run(verdict)
   indent = " ".repeat(step_indent)
   line([

@@ -107,7 +107,7 @@ pub table Ending | least: Credibility | text: Str {
 // Returns none for the best ending, which has no upper limit.
 pub fn Ending.most(self) -> Int? { Ending.all.get(Int(self) + 1).map(next => next.least - 1) }
 
-pub fn ending(credibility: Credibility) -> Str {
+pub fn ending_for(credibility: Credibility) -> Ending {
   reached = Ending.all.last_where(each => each.least <= credibility)
-  (reached else panic("the first ending takes no credibility")).text
+  reached else panic("the first ending takes no credibility")
 }

@@ -6,6 +6,8 @@ fn finished(take hunt: Hunt, stakes: [Stake]) -> Hunt {
   hunt
 }
 
+fn ending_text(credibility: Credibility) -> Str { ending_for(credibility).text }
+
 test "a hunt starts with what the last one left, and a career goes on only from 2 or more" {
   var career = Career.new(4)
   blunder = stake_on(1000, 1016, :press_conference)
@@ -37,7 +39,7 @@ test "a particle is found only by a claim that's confirmed and holds its mass" {
   expect (entry.confirmed, entry.found, entry.particles) == (confirmed, found, particles)
 }
 
-test ending {
+test ending_text {
   0   => "You leave physics for finance."
   1   => "You leave physics for finance."
   2   => "Your contract is not renewed."

@@ -59,7 +59,8 @@ fn outlook(hunt: Hunt, can_go_on: Bool) {
   if hunt.results() is some(results) {
     credibility = results.credibility()
     if not can_go_on {
-      return line([run(" Your career is over. "), run(career.ending(credibility), exciting)])
+      ending = career.ending_for(credibility)
+      return line([run(" Your career is over. "), run(ending.text, exciting)])
     }
 
     ui.label(" You take {credibility} credibility to the next hunt.")

@@ -4,7 +4,7 @@ part of view
 fn search_screen(edit app: App, columns: Size) {
   // The search's own keys lead only to the rules or the question, so they skip no step of
   // unsealing.
-  claim app.screen == (old app).screen or app.screen is :briefing | :confirmation
+  claim app.screen == (old app).screen or app.screen is :briefing | :question
 
   room = columns - width_of(heading(app, "open", app.hunt.open))
   header(app, "open", app.hunt.open, credibility_meter(app.hunt, room))
@@ -22,7 +22,7 @@ fn search_screen(edit app: App, columns: Size) {
   if is_typed('x') { app.withdraw() }
   if ui.is_pressed(:tab) { app.visit_next() }
   if is_typed('?') { app.screen = :briefing }
-  if is_typed('u') { app.screen = :confirmation }
+  if is_typed('u') { app.screen = :question }
 }
 
 // Leaves out the dots if the meter would be wider than `room`.

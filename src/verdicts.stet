@@ -3,7 +3,7 @@ part of view
 
 const suspense_time = 1500ms
 
-fn confirmation_dialog(edit app: App) {
+fn question_dialog(edit app: App) {
   ui.dialog("unseal", "Unseal the second batch?", gap: 1, () => {
     count = app.hunt.stakes.size
     if count == 0 {

@@ -104,9 +104,9 @@ fn current_screen(edit app: App, columns: Size) {
   match app.screen {
     :briefing => briefing_screen(edit app)
     :search => search_screen(edit app, columns)
-    :confirmation => {
+    :question => {
       search_screen(edit app, columns)
-      confirmation_dialog(edit app)
+      question_dialog(edit app)
     }
     :suspense(index) => suspense_screen(edit app, index)
     :verdict(index) => verdict_screen(edit app, index)
