@@ -63,6 +63,14 @@ pub fn Game.finish(edit self) -> Text {
   @press("n")
 }
 
+// In hunt 4 there's one particle, at 3943 GeV. This stakes a press conference on it, and then a
+// seminar on chance.
+pub fn game_with_two_claims() -> Game {
+  var game = Game.new(4)
+  _ = game.press_on(3932, 3956, "3" + home + "1")
+  game
+}
+
 // Returns a screen's words on one line, so that a sentence can be found wherever it wraps.
 pub fn prose(screen: Str) -> Text { screen.words().list().join(" ") }
 
