@@ -71,6 +71,24 @@ pub fn game_with_two_claims() -> Game {
   game
 }
 
+// Starts a career, and gets past the rules.
+pub fn new_career(first_hunt: u32 = 4) -> Game {
+  var game = Game.career(first_hunt)
+  expect game.press("").contains("HUNT FOR THE BUMP")
+  _ = game.press("\r")
+  game
+}
+
+// Plays hunt 4, and makes the two claims of hunt 5.
+pub fn career_in_hunt_5() -> Game {
+  var game = new_career()
+  _ = game.press_on(3932, 3956, "3")
+  _ = game.finish()
+  _ = game.press("\r")
+  _ = game.claim_all([(2596, 2612, "3"), (3472, 3488, "3")])
+  game
+}
+
 // Returns a screen's words on one line, so that a sentence can be found wherever it wraps.
 pub fn prose(screen: Str) -> Text { screen.words().list().join(" ") }
 
@@ -85,3 +103,22 @@ pub fn dialog_prose(screen: Str) -> Text {
 }
 
 pub fn keys_listed(screen: Str) -> Text { prose(screen.lines()[23]) }
+
+// Returns the record's lines for its hunts, with single spaces.
+pub fn entries(screen: Str) -> List<Text> {
+  screen.lines().filter(text => text.contains(" → ")).map(text => prose(text))
+}
+
+pub const all_endings: List<Text> = [
+  "0–1 You leave physics for finance.",
+  "2–10 Your contract is not renewed.",
+  "11–29 You get tenure.",
+  "30–49 You are offered a chair.",
+  "50 or more Stockholm is on the phone.",
+]
+
+// Returns the lines that end as an ending does, with single spaces.
+pub fn endings(screen: Str) -> List<Text> {
+  lines = screen.lines().map(text => prose(text))
+  lines.filter(text => all_endings.any(ending => text.ends_with(ending.last_bytes(15))))
+}

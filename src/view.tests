@@ -1,5 +1,8 @@
 // What holds on every screen. Each screen's own tests are beside its part, as in src/search.tests.
-import ./player { Game, down, end, game_with_two_claims, home, left, right, up }
+import system { FakeDisk }
+import ./player { Game, down, end, game_with_two_claims, home, left, new_career, right, up }
+
+with Fs, Disk, FileInfo, FileControl = FakeDisk.new()
 
 table Move   | keys: Str {
   step_left  | left
@@ -54,6 +57,17 @@ test "a window that's too small says so, and takes no key but q" {
   expect game.session.has_quit()
 }
 
+test "a window that shrinks keeps the question, and can't answer it" {
+  var game = new_career()
+  question = game.press_on(3932, 3956, "3u")
+  saved = copy Fs.files
+  game.session.resize((79, 24))
+  expect game.press("").contains("The game needs 80 columns and 24 rows.")
+  _ = game.press("y")
+  game.session.resize((80, 24))
+  expect game.press("") == question and Fs.files == saved
+}
+
 test "five claims and the longest hunt number fit on the smallest screen" {
   var game = Game.new(4_294_967_295)
   expect not game.press("").contains("…")
@@ -66,6 +80,29 @@ test "five claims and the longest hunt number fit on the smallest screen" {
   }
 
   expect not game.press("").contains("…")
+}
+
+// Nobody can start a hunt with more than 150, which takes twenty confirmed press conferences.
+test "every screen fits 80 by 24, whatever the credibility, the claims and the hunt's number" {
+  set_time_limit(120s)
+  (credibility, key) = each((2, "1"), (3, "1"), (10, "1"), (22, "2"), (31, "3"), (150, "3"))
+  var game = new_career(4_294_967_291)
+  _ = game.press("uyn\r".repeat(4))
+  game.app.hunt = Hunt.new(4_294_967_295, credibility)
+  var screens: List<Text> = [game.press("?"), game.press("\r")]
+  expect screens[0].contains("resume it later.") and screens[1].contains("(5 of 5)")
+
+  // Each claim is on a dip, whose minus sign makes it longer.
+  _ = game.press(up.repeat(2) + end)
+  while game.app.hunt.stakes.size < 5 and game.app.hunt.unspent() >= 2 {
+    if game.app.hunt.open_sigma(game.app.lens.bracket()) < -5 { screens.push(game.press(key)) }
+    _ = game.press(left)
+  }
+
+  for keys in ["r", "ru", "y"] { screens.push(game.press(keys)) }
+  while game.app.screen != :debriefing { screens.push(game.press("\r")) }
+  for keys in ["v", "r", "rvn"] { screens.push(game.press(keys)) }
+  for screen in screens { expect not screen.replace("coming in…", "").contains("…") }
 }
 
 test "whatever is pressed, the data stays fixed and only the locked ranges are scored" (
