@@ -8,7 +8,7 @@ import tasks
 import unix { FakeTerminal }
 import extra/tui
 import ./career_file { one_claim_in_hunt_4 }
-import ./slow_link { LongKey, PauseMs, Piece, in_pieces, schedule, split_at, total_time }
+import ./slow_link { Piece, schedule }
 
 with Env = FakeEnv.new(),
   Fs, Disk, FileInfo, FileControl = FakeDisk.new(),
@@ -18,14 +18,35 @@ with Env = FakeEnv.new(),
   Stdout, Console = FakeStdout.new(),
   Terminal = FakeTerminal.new()
 
-test "q quits, and the terminal is put back" {
-  // If the q were lost, the program would rightly keep running.
-  run_as_written()
-  Stdin.after(1s, "\r")
-  Stdin.after(2s, "q")
-  expect main() == 0 and Terminal.mode is :normal
-  expect Stdout.out.contains("1,000,000")
+const no_terminal = "bump: can't use the terminal: "
+
+type Obstacle = nothing | no_terminal | piped_output | no_raw_mode | full_disk | failing_call(Int)
+
+// Starts the game, and returns its screen `wait` after the last of these pieces has arrived.
+pub fn screen_after(pieces: [Piece], wait: Duration = 1s) -> Text {
+  look_at = schedule(pieces) + wait
+  Stdin.after(look_at + 100ms, "\x03")
+  Stdout.out.clear()
+  (code, screen) = tasks.all(main, () => {
+    _ = tasks.sleep(look_at)
+    var pane = tui.Pane.new(80, 24, 0)
+    _ = pane.push(Stdout.out)
+    pane.frame(0).text()
+  })
+
+  expect code == 130
+  screen
 }
+
+// Plays a career at hunt 4 as far as one claim, and returns its file.
+fn saved_career() -> List<u8> {
+  Env.arguments = ["--career", "mine", "4"]
+  Stdin.after(1s, "\r3q")
+  expect main() == 0
+  Fs.files["mine"]
+}
+
+// The command line and the terminal
 
 test "it plays the hunt whose number is given" {
   run_as_written()
@@ -34,6 +55,26 @@ test "it plays the hunt whose number is given" {
   Stdin.after(1s, "\r")
   Stdin.after(2s, "q")
   expect main() == 0 and Stdout.out.contains(" Hunt {number}")
+}
+
+test "a hunt's number has to be a whole number that fits in 32 bits" {
+  Env.arguments = [each("seven", "-1", "4294967296")]
+  expect main() == 2 and Terminal.mode is :normal
+}
+
+test "without --career, nothing is written" {
+  run_as_written()
+  Stdin.after(1s, "\r1uy\r\rnq")
+  expect main() == 0 and Fs.changes_tried == 0
+}
+
+test "q quits, and the terminal is put back" {
+  // If the q were lost, the program would rightly keep running.
+  run_as_written()
+  Stdin.after(1s, "\r")
+  Stdin.after(2s, "q")
+  expect main() == 0 and Terminal.mode is :normal
+  expect Stdout.out.contains("1,000,000")
 }
 
 test "Ctrl-C isn't a success" {
@@ -54,33 +95,7 @@ test "it says so if there's no terminal" {
   expect main() == 1 and Log.lines.any(line => line.contains("can't use the terminal"))
 }
 
-test "a hunt's number has to be a whole number that fits in 32 bits" {
-  Env.arguments = [each("seven", "-1", "4294967296")]
-  expect main() == 2 and Terminal.mode is :normal
-}
-
-test "without --career, nothing is written" {
-  run_as_written()
-  Stdin.after(1s, "\r1uy\r\rnq")
-  expect main() == 0 and Fs.changes_tried == 0
-}
-
-// Plays a career at hunt 4 as far as one claim, and returns its file.
-fn saved_career() -> List<u8> {
-  Env.arguments = ["--career", "mine", "4"]
-  Stdin.after(1s, "\r3q")
-  expect main() == 0
-  Fs.files["mine"]
-}
-
-test "a career is resumed from its file" {
-  run_as_written()
-  _ = saved_career()
-  Stdout.out.clear()
-  Env.arguments = each(["--career", "mine"], ["--career", "mine", "4"], ["4", "--career=mine"])
-  Stdin.after(1s, "q")
-  expect main() == 0 and Stdout.out.contains(" Hunt 4") and Stdout.out.contains(" 4 left")
-}
+// Creating and resuming a career
 
 test "a new career opens on the rules, at the chosen hunt or else a random one" {
   run_as_written()
@@ -92,14 +107,13 @@ test "a new career opens on the rules, at the chosen hunt or else a random one" 
   expect screen_after([]).contains(title)
 }
 
-test "if creating a career fails, it leaves no file, and otherwise it opens on the rules" {
-  Fs.failing_changes = [each(0..10)]
-  start = create_career("mine", 4, 4) catch _ {
-    expect not Fs.files.has("mine")
-    return
-  }
-
-  expect start is :new_career(_) and career_file.resume("mine", none)?.current.seed == 4
+test "a career is resumed from its file" {
+  run_as_written()
+  _ = saved_career()
+  Stdout.out.clear()
+  Env.arguments = each(["--career", "mine"], ["--career", "mine", "4"], ["4", "--career=mine"])
+  Stdin.after(1s, "q")
+  expect main() == 0 and Stdout.out.contains(" Hunt 4") and Stdout.out.contains(" 4 left")
 }
 
 test "games that start at the same time share one career, and one of them shows the rules" {
@@ -120,54 +134,57 @@ test "a career that appears during a start is resumed or refused, even on a full
   expect Fs.files.size == 1 and Fs.files["mine"] == one_claim_in_hunt_4.bytes
 }
 
-test "a file that can't be used is named in one line, and left alone" {
+test "if creating a career fails, it leaves no file, and otherwise it opens on the rules" {
+  Fs.failing_changes = [each(0..10)]
+  start = create_career("mine", 4, 4) catch _ {
+    expect not Fs.files.has("mine")
+    return
+  }
+
+  expect start is :new_career(_) and career_file.resume("mine", none)?.current.seed == 4
+}
+
+// Starts that fail
+
+test "whatever FILE is or links to, the refusal says what that is, and leaves it alone" {
   run_as_written()
   saved = saved_career()
   Fs.write_file("empty", "")
-  Fs.write_file("greeting", "hello")
   Fs.write_file("half", saved[..saved.size / 2])
-  Fs.folders["folder"] = true
-  before = (copy Fs.files, copy Fs.folders)
-  (name, hunt) = each(
-    ("empty", "4"),
-    ("greeting", "4"),
-    ("half", "4"),
-    ("folder", "4"),
-    ("nowhere/mine", "4"),
-    ("mine", "5"),
-  )
-  Env.arguments = ["--career", name, hunt]
-  expect main() == 1 and (Fs.files, Fs.folders) == before
-  expect Log.lines.size == 1 and Log.lines[0].contains(name)
-}
-
-test "a folder is called a folder, under the name that was given" {
-  run_as_written()
-  io.make_folders("saves")
-  file_details.make_symlink("saves", "link")
-  name = each("saves", "link")
-  Env.arguments = ["--career", name]
-  expect main() == 1 and Log.lines == ["bump: can't use {name}: it's a folder"]
-  expect io.list_names("saves").is_empty()
-}
-
-test "whatever FILE is or links to, the refusal says what that is, with or without a terminal" {
-  run_as_written()
   Fs.write_file("saves/greeting", "hello")
+  io.make_folders("folder")
   file_details.make_pipe("pipe", 0x1b6)
   (target, reason): (Path, Str) = each(
+    ("folder", "can't use #: it's a folder"),
     ("saves", "can't use #: it's a folder"),
     ("saves/", "can't use #: it's a folder"),
     (".", "can't use #: it's a folder"),
     ("pipe", "can't use #: it's a pipe, a socket or a device that can't be used here"),
     ("/dev/null", "can't use #: it's a pipe, a socket or a device that can't be used here"),
+    ("empty", "# isn't a whole, legal career"),
+    ("half", "# isn't a whole, legal career"),
     ("saves/greeting", "# isn't a whole, legal career"),
   )
   file_details.make_symlink(target, "link")
+  before = (copy Fs.files, copy Fs.folders)
+
   name = each(Text(target.display()), "link")
   Terminal.attached = each(true, false)
-  Env.arguments = ["--career", name]
+  Env.arguments = each(["--career", name], ["--career", name, "4"])
   expect main() == 1 and Log.lines == ["bump: {reason.replace("#", name)}"]
+  expect (Fs.files, Fs.folders) == before and io.list_names("folder").is_empty()
+}
+
+test "a FILE that can't be created is refused, and so is a HUNT that isn't the career's first" {
+  run_as_written()
+  _ = saved_career()
+  before = (copy Fs.files, copy Fs.folders)
+  (name, hunt, reason) = each(
+    ("nowhere/mine", "4", "can't use nowhere/mine: no such file or folder"),
+    ("mine", "5", "the career in mine began at hunt 4"),
+  )
+  Env.arguments = ["--career", name, hunt]
+  expect main() == 1 and Log.lines == ["bump: {reason}"] and (Fs.files, Fs.folders) == before
 }
 
 test "a file of 1 MiB is resumed, and one that's a byte longer is refused" {
@@ -199,8 +216,6 @@ test "a link to nothing is refused, and a link to a career is saved through" {
   expect screen.contains("No claims yet.") and screen.contains(" 10 left")
 }
 
-const no_terminal = "bump: can't use the terminal: "
-
 test "with no terminal, no career is created, and the next start shows the rules" {
   run_as_written()
   Terminal.attached = false
@@ -231,117 +246,6 @@ test "with no terminal, a career is left as it was, and a wrong hunt still gets 
   screen = screen_after([])
   expect screen.contains(" A 776") and screen.contains(" 4 left")
 }
-
-// Starts the game, and returns its screen `wait` after the last of these pieces has arrived.
-fn screen_after(pieces: [Piece], wait: Duration = 1s) -> Text {
-  look_at = schedule(pieces) + wait
-  Stdin.after(look_at + 100ms, "\x03")
-  Stdout.out.clear()
-  (code, screen) = tasks.all(main, () => {
-    _ = tasks.sleep(look_at)
-    var pane = tui.Pane.new(80, 24, 0)
-    _ = pane.push(Stdout.out)
-    pane.frame(0).text()
-  })
-
-  expect code == 130
-  screen
-}
-
-// Types `keys`, and a second later sends the pieces.
-fn typed_before(keys: Str, pieces: [Piece]) -> List<Piece> {
-  copy [(0s, Text(keys)), (1s, "")] + pieces
-}
-
-test "Shift-→ pans, wherever a slow link splits it" {
-  run_as_written()
-  Env.arguments = ["4"]
-  pieces = each(split_at("\x1b[1;2C", each(1..=5)), in_pieces("\x1b[1;2C", [150]))
-  screen = screen_after(typed_before("\r", pieces))
-  expect screen.contains(" 2760–2888 GeV") and screen.contains(" 10 left")
-}
-
-test "Delete, F5 and a click claim nothing and save nothing when they're split" {
-  run_as_written()
-  Env.arguments = ["--career", "mine", "4"]
-  search = screen_after([(0s, "\r")])
-  saved = copy Fs.files
-  key = each("\x1b[3~", "\x1b[15~", "\x1b[<0;13;12M")
-  expect screen_after(typed_before("", split_at(key, each(1, 2)))) == search and Fs.files == saved
-  expect search.contains(" 712–840 GeV") and search.contains(" 10 left")
-}
-
-test "an arrow that's split closes neither the record nor the question" {
-  run_as_written()
-  Env.arguments = ["--career", "mine", "4"]
-  (keys, title) = each(("\rr", "Your record"), ("\ru", "Unseal the second batch?"))
-  expect screen_after(typed_before(keys, split_at("\x1b[C", each(1, 2)))).contains(title)
-}
-
-test "Esc alone acts within 400 ms, and a key that follows it acts at once" {
-  run_as_written()
-  Env.arguments = ["--career", "mine", "4"]
-
-  // extra/tui takes 50 ms over a [ that follows Esc, however late, in case it begins a paste.
-  (later, wait, bracket, left): (List<Piece>, Duration, Str, Str) = each(
-    ([], 390ms, "712–840", "10"),
-    ([(1400ms, "[")], 55ms, "712–776", "10"),
-    ([(1400ms, "["), (1s, "r"), (1s, "\x1b"), (120ms, "1")], 5ms, "712–776", "8"),
-    ([(1s, "\x1b1")], 1s, "712–840", "10"),
-  )
-  escape: List<Piece> = [(0s, "\rr"), (1s, "\x1b")]
-  screen = screen_after(escape + later, wait)
-  expect screen.contains(" {bracket} GeV") and screen.contains(" {left} left")
-}
-
-test "Esc and then a whole arrow are one Alt key, unless they're over a quarter of a second apart" {
-  run_as_written()
-  Env.arguments = ["--career", "mine", "4"]
-  (pause, shown) = each((150ms, "Your record"), (400ms, " 776–904 GeV"))
-  expect screen_after([(0s, "\rr"), (1s, "\x1b"), (pause, "\x1b[C")]).contains(shown)
-}
-
-test "a paste clears a notice, and does nothing else" {
-  run_as_written()
-  Env.arguments = ["4"]
-  search = screen_after([(0s, "\r")])
-  expect screen_after([(0s, "\rx")]).contains("There's no claim in the bracket.")
-  expect screen_after([(0s, "\rx"), (1s, "\x1b[200~3uy\x1b[201~")]) == search
-  expect search.contains(" 10 left")
-}
-
-// The keys that lead to each screen of a new career. A claim stands on all but the rules.
-table Place  | keys: Str {
-  rules      | ""
-  search     | "\r1"
-  question   | "\r1u"
-  suspense   | "\r1uy"
-  verdict    | "\r1uy\r"
-  debriefing | "\r1uy\r\r"
-  review     | "\r1uy\r\rv"
-  record     | "\r1r"
-}
-
-// Returns the screen and the file that these pieces leave in a new career.
-fn outcome(place: Place, pieces: [Piece]) -> (Text, List<u8>) {
-  io.remove("mine")
-  Env.arguments = ["--career", "mine", "4"]
-  screen = screen_after(copy [(0s, Text(place.keys))] + pieces, 410ms)
-  (screen, Fs.files["mine"])
-}
-
-test "on every screen, a key that arrives in pieces does just what it does when whole" (
-  place: Place,
-  key: LongKey,
-  pauses: List<PauseMs>,
-) {
-  run_as_written()
-  set_time_limit(120s)
-  pieces = in_pieces(key.text(), pauses)
-  expect outcome(place, pieces) == outcome(place, [(total_time(pieces), key.text())])
-}
-
-type Obstacle = nothing | no_terminal | piped_output | no_raw_mode | full_disk | failing_call(Int)
 
 test "whatever stands in its way, a start either shows a screen or leaves the disk as it was" {
   run_as_written()
