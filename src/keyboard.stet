@@ -2,11 +2,12 @@
 //
 // An arrow, say, is sent as Esc and a few ordinary characters. extra/term_ui waits only 50 ms after
 // an Esc, and would read the rest as typing. So the terminal's bytes come here first, and term_ui
-// is given only finished keys.
+// is given only finished keys. This module does the timing, and src/long_keys.stet the spelling.
 import screen_io { ScreenIo }
 import tasks
 import extra/term_ui as ui
 import extra/tui { Event, InputParser }
+import ./long_keys { long_key_in }
 
 // A key's pieces may come 200 ms apart, and Esc alone has to act within 400. This leaves a busy
 // machine some room on both sides.
@@ -37,32 +38,32 @@ WholeKeys is ScreenIo {
       if not ready.is_empty() { return :bytes(ready) }
 
       // Even if it's late, this looks once more. The rest may have come while the game was busy.
-      wait = Keys.deadline().map(deadline => max(deadline - Clock.monotonic(), 1ms)) else forever
+      wait = Keys.next_check().map(time => max(time - Clock.monotonic(), 1ms)) else forever
       match tasks.limit_waits(wait, () => ScreenIo.read(max_bytes)) {
         :bytes(bytes) => Keys.receive(bytes, Clock.monotonic())
-        :timed_out if not tasks.is_canceled() => Keys.time_out(Clock.monotonic())
+        :timed_out if not tasks.is_canceled() => Keys.note_silence(Clock.monotonic())
         ended => return ended
       }
     }
   }
 }
 
-shared port Keys = Keyboard { receive, deadline, time_out, take_ready }
+shared port Keys = Keyboard { receive, next_check, note_silence, take_ready }
 
-// A byte, and the pause that came before it.
-data Arrival { byte: u8, pause: Duration }
+data Arrival { byte: u8, pause_before: Duration }
 
 // Bytes are `held` while they could be the front of a long key. If they are one, `parser` gets them
 // all at once. If not, it gets them with their pauses, which tell Esc and then 1 from Alt-1.
 //
-// `pause` is how long after `last_heard` a read last found nothing. The time between two reads
-// won't do, since bytes that came together can wait while the game is busy.
+// `silence` is how long after `last_heard` a read last found nothing, and becomes the pause before
+// the next byte. The time between two reads won't do, since bytes that came together can wait while
+// the game is busy.
 type Keyboard {
   held: List<Arrival> = [],
   parser: InputParser,
   ready: List<u8> = [],
   last_heard: MonotonicTime,
-  pause: Duration = 0s,
+  silence: Duration = 0s,
 }
 
 fn Keyboard.new(now: MonotonicTime) -> Keyboard {
@@ -72,13 +73,13 @@ fn Keyboard.new(now: MonotonicTime) -> Keyboard {
 fn Keyboard.receive(edit self, bytes: [u8], now: MonotonicTime) {
   @last_heard = now
   for byte in bytes {
-    @held.push(Arrival { byte, pause: replace(edit @pause, 0s) })
+    @held.push(Arrival { byte, pause_before: replace(edit @silence, 0s) })
     while not @held.is_empty() {
       front = @held.map(arrival => arrival.byte)
       match long_key_in(front) {
         :unfinished => break
         :finished => {
-          @parse(@held[0].pause, front)
+          @parse(@held[0].pause_before, front)
           @held.clear()
         }
         :impossible => @release_first()
@@ -87,17 +88,23 @@ fn Keyboard.receive(edit self, bytes: [u8], now: MonotonicTime) {
   }
 }
 
-// Returns when to call `time_out`, if no more bytes have come by then.
-fn Keyboard.deadline(self) -> MonotonicTime? {
+// Returns when to call `note_silence`, if no more bytes have come by then.
+//
+// Held bytes get two waits. The one to `longest_pause` gives up on the rest of a long key. But a
+// byte may end that wait early, and a pause only counts once a read has found nothing. So a first
+// wait, to `alt_pause`, is there just to be noted, or Esc and a later 1 would be taken for Alt-1.
+fn Keyboard.next_check(self) -> MonotonicTime? {
+  // The parser has timeouts of its own, as for half of a character.
   if @held.is_empty() { return @last_heard + try @parser.next_timeout() }
-  @last_heard + if @pause < alt_pause { alt_pause } else { longest_pause }
+  @last_heard + if @silence < alt_pause { alt_pause } else { longest_pause }
 }
 
-fn Keyboard.time_out(edit self, now: MonotonicTime) {
-  @pause = now - @last_heard
-  if @pause < longest_pause and not @held.is_empty() { return }
+fn Keyboard.note_silence(edit self, now: MonotonicTime) {
+  @silence = now - @last_heard
+  may_still_finish = not @held.is_empty() and @silence < longest_pause
+  if may_still_finish { return }
   while not @held.is_empty() { @release_first() }
-  @parse_pause(@pause)
+  @parse_pause(@silence)
 }
 
 fn Keyboard.take_ready(edit self, max_bytes: Size) -> List<u8> {
@@ -107,7 +114,7 @@ fn Keyboard.take_ready(edit self, max_bytes: Size) -> List<u8> {
 
 fn Keyboard.release_first(edit self) {
   first = @held.remove(0)
-  @parse(first.pause, [first.byte])
+  @parse(first.pause_before, [first.byte])
 }
 
 fn Keyboard.parse(edit self, pause: Duration, bytes: [u8]) {
@@ -128,7 +135,8 @@ fn Keyboard.collect_events(edit self) {
 }
 
 // Returns bytes that term_ui reads as this event at once, whatever follows them. Esc, and Alt with
-// a character, can begin a longer key, so they're spelled as in kitty's keyboard protocol.
+// a character, can begin a longer key, so they're spelled as in kitty's keyboard protocol. That has
+// the character's code, then 3 for Alt, and then u.
 fn respelled(event: Event, bytes: [u8]) -> List<u8> {
   match event {
     :key(:escape, :plain) => copy "\x1b[27u".bytes
@@ -138,48 +146,5 @@ fn respelled(event: Event, bytes: [u8]) -> List<u8> {
     // A paste clears a notice. The game has no use for its text, or for the other events.
     :paste(_) => copy "\x1b[200~\x1b[201~".bytes
     :focus_gained | :focus_lost | :answer(..) | :unknown(_) => []
-  }
-}
-
-type Match = unfinished | finished | impossible
-
-// No terminal's key or mouse report comes near this.
-const longest_key = 64
-
-// Says whether these bytes are an arrow, Home, End, PgUp, PgDn, Delete, a function key or a mouse
-// report. It includes the spellings that extra/tui ignores, since their pieces mustn't act either.
-fn long_key_in(bytes: [u8]) -> Match {
-  if bytes.size > longest_key { return :impossible }
-
-  // rxvt sends Alt as a second Esc.
-  body = bytes.strip_prefix("\x1b\x1b") else bytes.strip_prefix("\x1b") else return :impossible
-  match body {
-    [] => :unfinished
-    ['[', 'M', ..] => if body.size < "[M".size + 3 { :unfinished } else { :finished }
-    ['[', '[', ..] => ending_in(body[2..], "ABCDE")
-    ['[', '<', ..] => ending_in(body[body.skip(2, mouse_numbers)..], "Mm")
-    ['[' | 'O', ..] => {
-      end = body.skip(1, key_numbers)
-      ending_in(body[end..], last_bytes_after(body[1..end]))
-    }
-    else => :impossible
-  }
-}
-
-const key_numbers = ascii_set("0123456789;:")
-const mouse_numbers = ascii_set("0123456789;-")
-
-fn last_bytes_after(numbers: [u8]) -> Str {
-  if numbers.is_empty() { return "ABCDFHPQRS~abcd" }
-
-  // kitty numbers F13 and up from 57376. After any other number, u is an ordinary key.
-  if numbers.starts_with("57") { "u" } else { "ABCDFHPQRS~$^@Mz" }
-}
-
-fn ending_in(rest: [u8], last_bytes: Str) -> Match {
-  match rest {
-    [] => :unfinished
-    [last] if last_bytes.has(last) => :finished
-    else => :impossible
   }
 }

@@ -59,47 +59,6 @@ fn expect_read_as(sent: [Piece], expected: [Piece]) {
   expect events(heard_by(:ours, sent)) == events(heard_by(:term_ui, expected))
 }
 
-test "each long key is read as when it's whole, with 200 ms after every byte" {
-  key = LongKey { spelling: u8(each(0..spellings.size)), modifiers: 2, has_alt: each(false, true) }
-  pieces = in_pieces(key.text(), [200])
-  expect heard_by(:ours, pieces) == heard_by(:term_ui, [(total_time(pieces), key.text())])
-}
-
-test "so is each of a run of keys, whatever the pauses" (
-  keys: List<(LongKey, List<PauseMs>, Bool)>,
-) {
-  var split = List<Piece>(), whole = List<Piece>()
-  for (key, pauses, is_followed) in keys.first_items(6) {
-    split.append(in_pieces(key.text(), pauses))
-    whole.push((0s, key.text()))
-    if is_followed {
-      split.push((0s, "1"))
-      whole.push((0s, "1"))
-    }
-  }
-
-  expect_read_as(split, whole)
-}
-
-test "whatever extra/tui reads as a long key is waited for at every byte" {
-  front = each("[", "[1", "[3", "[15;2", "[1;2:1", "[<0;1;1", "[[", "[M12", "O", "O1;2", "[57376")
-  for last in 0..256 {
-    bytes = concat(["\x1b{front}", [u8(last)]])
-    var parser = InputParser.new(100)
-    parser.push(bytes)
-    is_long = match parser.next() {
-      some(:key(:char(_) | :enter | :tab, _)) => false
-      some(:key(..) | :mouse(_)) => true
-      else => false
-    }
-
-    if is_long {
-      expect long_key_in(bytes) == :finished
-      for size in 1..bytes.size { expect long_key_in(bytes[..size]) == :unfinished }
-    }
-  }
-}
-
 // No long key can be spelled with these, though many can be begun.
 table Typed | text: Str {
   escape    | "\x1b"
@@ -123,6 +82,28 @@ table Pause | time: Duration {
   medium    | 121ms
   long      | 271ms
   longest   | 1101ms
+}
+
+test "each long key is read as when it's whole, with 200 ms after every byte" {
+  key = LongKey { spelling: u8(each(0..spellings.size)), modifiers: 2, has_alt: each(false, true) }
+  pieces = in_pieces(key.text(), [200])
+  expect heard_by(:ours, pieces) == heard_by(:term_ui, [(total_time(pieces), key.text())])
+}
+
+test "so is each of a run of keys, whatever the pauses" (
+  keys: List<(LongKey, List<PauseMs>, Bool)>,
+) {
+  var split = List<Piece>(), whole = List<Piece>()
+  for (key, pauses, is_followed) in keys.first_items(6) {
+    split.append(in_pieces(key.text(), pauses))
+    whole.push((0s, key.text()))
+    if is_followed {
+      split.push((0s, "1"))
+      whole.push((0s, "1"))
+    }
+  }
+
+  expect_read_as(split, whole)
 }
 
 test "any other typing is read as term_ui reads it" (typing: List<(Pause, Typed)>) {
