@@ -86,12 +86,7 @@ test "the debriefing counts how often a thousand batches of noise matched each c
   set_time_limit(120s)
   var game = game_with_two_claims()
   _ = game.unseal()
-  for _ in 0..110 {
-    game.session.advance(trial_tick)
-    _ = game.press("")
-  }
-
-  lines = game.press("").lines().map(text => "{text}")
+  lines = game.finish_noise().lines().map(text => "{text}")
   best_bumps = (game.app.trials else panic("it's unsealed")).best_bumps
   expect best_bumps.size == 1000 and game.session.next_timeout() is none
 

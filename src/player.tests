@@ -14,9 +14,15 @@ pub const right = "\x1b[C"
 pub const left = "\x1b[D"
 pub const home = "\x1b[H"
 pub const end = "\x1b[F"
+pub const page_up = "\x1b[5~"
 
 pub data Game { app: App, session: ui.Session }
 
+pub fn Game.start(take start: Start, size: (Int, Int) = (80, 24)) -> Game {
+  Game { app: App.start(start), session: ui.Session.new(size) }
+}
+
+// Opens a single hunt in the search.
 pub fn Game.new(seed: u32, size: (Int, Int) = (80, 24)) -> Game {
   Game { app: App.new(Hunt.new(seed), :single_hunt), session: ui.Session.new(size) }
 }
@@ -29,7 +35,7 @@ pub fn Game.career(first_hunt: u32? = none, size: (Int, Int) = (80, 24)) -> Game
     none => :new_career(career_file.create("saves/career", first_hunt else 0))
   }
 
-  Game { app: App.start(start), session: ui.Session.new(size) }
+  Game.start(start, size)
 }
 
 pub fn Game.frame(edit self) -> Frame {
@@ -40,6 +46,12 @@ pub fn Game.frame(edit self) -> Frame {
 pub fn Game.press(edit self, keys: Str) -> Text {
   @session.send_keys(keys)
   @frame().text()
+}
+
+// Returns the text on the screen after this much time.
+pub fn Game.wait(edit self, time: Duration) -> Text {
+  @session.advance(time)
+  @press("")
 }
 
 // Brackets these masses and presses a key. Returns the screen.
@@ -61,6 +73,12 @@ pub fn Game.unseal(edit self) -> Text { @press("uy" + "\r\r".repeat(@app.hunt.st
 pub fn Game.finish(edit self) -> Text {
   _ = @unseal()
   @press("n")
+}
+
+// Waits in the debriefing for longer than all the batches of noise take.
+pub fn Game.finish_noise(edit self) -> Text {
+  for _ in 0..110 { _ = @wait(25ms) }
+  @press("")
 }
 
 // In hunt 4 there's one particle, at 3943 GeV. This stakes a press conference on it, and then a

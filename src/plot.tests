@@ -1,4 +1,4 @@
-import ./player { Game, down, end, home, left, right, up }
+import ./player { Game, down, end, home, left, page_up, right, up }
 
 test "each bin width shows a million collisions" {
   var game = Game.new(7)
@@ -27,7 +27,7 @@ test "each steering key has alternatives that do the same" {
     (up, "+"),
     (down, "j"),
     (down, "-"),
-    ("H", "\x1b[5~"),
+    ("H", page_up),
     ("H", "\x1b[1;2D"),
     ("L", "\x1b[6~"),
     ("L", "\x1b[1;2C"),

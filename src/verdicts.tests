@@ -33,8 +33,7 @@ test "the claims are tested in turn, and the score gives away no verdict early" 
   var screen = game.press("uy")
   expect screen.contains("open batch") and screen.contains("credibility 10")
 
-  game.session.advance(2s)
-  screen = game.press("")
+  screen = game.wait(2s)
   expect screen.contains("sealed batch") and screen.contains(" 3932–3956 GeV")
   expect screen.contains("CONFIRMED. You gain 7") and screen.contains("credibility 17")
 
